@@ -1,5 +1,5 @@
 // Laws about several calls. This file is only here for its proofs, and users can't import it.
-import ./src/fragments { Fragment, Invalid }
+import ./src/fragments { Fragment, Invalid, Mtu }
 
 // Decoding a packet gives back the fragment that was encoded.
 pub fn survives_a_link(fragment: Fragment) -> Bool fails Invalid {
@@ -7,4 +7,47 @@ pub fn survives_a_link(fragment: Fragment) -> Bool fails Invalid {
 
   packet = fragment.encode()
   Fragment.decode(packet) == fragment
+}
+
+// Each piece fits the link, and says truly where in which datagram its bytes belong. Only the piece
+// that ends a last fragment is marked as last.
+pub fn pieces_are_sound(fragment: Fragment, mtu: Mtu) -> Bool {
+  claim result
+
+  var pieces = fragment.split(mtu)
+  loop {
+    invariant pieces.mtu == mtu
+    invariant if pieces.rest is some(rest) { is_tail(rest, fragment) }
+
+    piece = pieces.next() else return true
+    start = piece.offset - fragment.offset
+    is_sound = piece.encode().size <= mtu
+      and piece.id == fragment.id
+      and fragment.payload.slice(start, start + piece.payload.size) == piece.payload
+      and piece.is_last == (fragment.is_last and piece.end() == fragment.end())
+
+    if not is_sound { return false }
+  }
+}
+
+// The pieces' payloads, end to end, are the fragment's.
+pub fn rejoined(fragment: Fragment, mtu: Mtu) -> List<u8> {
+  claim result == fragment.payload
+  claim terminates
+
+  var pieces = fragment.split(mtu), joined = List<u8>()
+  loop {
+    invariant joined + (pieces.rest?.payload else []) == fragment.payload
+    decreases if pieces.rest is some(rest) { rest.payload.size + 1 } else { 0 }
+
+    piece = pieces.next() else return joined
+    joined.extend(piece.payload)
+  }
+}
+
+spec fn is_tail(tail: Fragment, whole: Fragment) -> Bool {
+  tail.id == whole.id
+    and tail.is_last == whole.is_last
+    and whole.offset <= tail.offset <= whole.offset + whole.payload.size
+    and tail.payload == whole.payload[tail.offset - whole.offset..]
 }

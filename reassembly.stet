@@ -11,4 +11,6 @@ pub const max_datagram_size = fragments.max_datagram_size
 pub type DatagramId = fragments.DatagramId
 pub type Fragment = fragments.Fragment
 pub type Invalid = fragments.Invalid
+pub type Mtu = fragments.Mtu
 pub type Offset = fragments.Offset
+pub type Pieces = fragments.Pieces

@@ -18,6 +18,9 @@ const last_flag = 1 << 31
 // A position in a datagram, in bytes.
 pub type Offset = Int where 0 <= it <= max_datagram_size
 
+// The largest packet that a link carries, with its header.
+pub type Mtu = Int where it > header_size
+
 // Names a datagram. Fragments with the same id are taken to be parts of the same datagram.
 pub data DatagramId { sender: u32, number: u32 }
 
@@ -81,4 +84,25 @@ pub fn Fragment.decode(packet: [u8]) -> Fragment fails Invalid {
   if offset + size > max_datagram_size { fail :too_long }
   payload = packet[header_size..header_size + size]
   Fragment { id, offset, is_last: place >= last_flag, payload }
+}
+
+// Returns the fewest fragments that fit a link and have this one's bytes, in order. It copies
+// nothing. A later hop can split each of them again.
+pub fn Fragment.split(self, mtu: Mtu) -> Pieces {
+  claim result.rest == self and result.mtu == mtu
+
+  Pieces { rest: self, mtu }
+}
+
+// The pieces of a fragment, for a loop to go through. `rest` is what hasn't been returned yet.
+pub type Pieces { pub readonly rest: Fragment?, pub readonly mtu: Mtu }
+
+pub Pieces is Iterator {
+  fn next(edit self) -> Fragment? {
+    rest = try @rest.take()
+    if rest.packet_size() <= @mtu { return rest }
+    room = @mtu - header_size
+    @rest = Fragment { ..rest, offset: rest.offset + room, payload: rest.payload[room..] }
+    Fragment { ..rest, is_last: false, payload: rest.payload[..room] }
+  }
 }

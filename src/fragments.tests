@@ -30,3 +30,29 @@ test "a fragment may reach the largest size, but not pass it" {
   packet[11] += 1
   expect Fragment.decode(packet) fails :too_long
 }
+
+test "a datagram is split, and a later hop splits a piece again" {
+  pieces = Fragment.whole(id, "abcdefgh").split(header_size + 5).list()
+  expect pieces == [
+    Fragment { id, offset: 0, is_last: false, payload: "abcde" },
+    Fragment { id, offset: 5, is_last: true, payload: "fgh" },
+  ]
+
+  expect pieces[1].split(header_size + 2).list() == [
+    Fragment { id, offset: 5, is_last: false, payload: "fg" },
+    Fragment { id, offset: 7, is_last: true, payload: "h" },
+  ]
+
+  expect pieces[0].split(header_size + 2).all(piece => not piece.is_last)
+}
+
+test "a fragment that fits is passed on as it is, even an empty one" {
+  fragment = Fragment.whole(id, each("", "ab", "abc"))
+  expect fragment.split(each(header_size + 3, Int.max_value())).list() == [fragment]
+}
+
+test "no more pieces are made than the link needs" (datagram: List<u8>, extra_room: u8) {
+  room = 1 + Int(extra_room)
+  count = Fragment.whole(id, datagram).split(header_size + room).count()
+  expect count == max(1, datagram.size.ceil_div(room))
+}
