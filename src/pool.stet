@@ -1,0 +1,54 @@
+// The fixed memory that all partial datagrams share. It's a list of equal blocks, and any block can
+// be put to any use. So there's only one resource to run out of, and freed memory always fits the
+// next need.
+//
+// This module has the layout of each kind of block. Using a block as the wrong kind, or after it
+// has been freed, is a bug that panics.
+
+// No kind of block is larger than a page of this many bytes.
+pub const block_size = 256
+
+pub const index_bits = 5
+pub const index_size = 1 << index_bits
+
+pub type BlockId = distinct u32
+
+pub type Block = free(BlockId?) | page([u8; block_size]) | index([BlockId?; index_size])
+
+// Each free block names the next, and the last one to be freed is the first to be used again, while
+// it's still in the processor's cache.
+pub type Pool { blocks: List<Block>, first_free: BlockId?, pub readonly used: Size }
+
+pub fn Pool.new(size: u32) -> Pool {
+  var pool = Pool { blocks: List.filled(size, Block.free(none)), first_free: none, used: 0 }
+  for number in reverse 0..size {
+    pool.blocks[number] = :free(pool.first_free)
+    pool.first_free = BlockId(number)
+  }
+
+  pool
+}
+
+pub inline fn Pool.allocate(edit self, block: Block) -> BlockId {
+  id = @first_free else panic("room is made before a block is allocated")
+  :free(next) = @blocks[u32(id)] else panic("the free list has only free blocks")
+  @first_free = next
+  @blocks[u32(id)] = block
+  @used += 1
+  id
+}
+
+pub fn Pool.free(edit self, id: BlockId) {
+  if @blocks[u32(id)] is :free(_) { panic("a block is only freed once") }
+  @blocks[u32(id)] = :free(@first_free)
+  @first_free = id
+  @used -= 1
+}
+
+pub fn Pool.page(self, id: BlockId) -> edit [u8; block_size] {
+  if edit @blocks[u32(id)] is :page(page) { page } else { panic("expected a page") }
+}
+
+pub fn Pool.index(self, id: BlockId) -> edit [BlockId?; index_size] {
+  if edit @blocks[u32(id)] is :index(index) { index } else { panic("expected an index") }
+}
