@@ -10,10 +10,24 @@ pub const block_size = 256
 
 pub const index_bits = 5
 pub const index_size = 1 << index_bits
+pub const holes_per_block = 13
 
 pub type BlockId = distinct u32
 
-pub type Block = free(BlockId?) | page([u8; block_size]) | index([BlockId?; index_size])
+pub type Block =
+  | free(BlockId?)
+  | page([u8; block_size])
+  | index([BlockId?; index_size])
+  | holes(HoleBlock)
+
+// A block's number and a slot in it, as `block * holes_per_block + slot`.
+pub type HoleId = distinct u32
+
+// The bytes in start..end are missing. The children lead to the holes before and after this one.
+pub data HoleNode { start: u32 = 0, end: u32 = 0, children: [HoleId?; 2] = [none; 2] }
+
+// Slots for one datagram's holes. `older` is the block that it filled before this one.
+pub data HoleBlock { slots: [HoleNode; holes_per_block], older: BlockId? }
 
 // Each free block names the next, and the last one to be freed is the first to be used again, while
 // it's still in the processor's cache.
@@ -52,3 +66,13 @@ pub fn Pool.page(self, id: BlockId) -> edit [u8; block_size] {
 pub fn Pool.index(self, id: BlockId) -> edit [BlockId?; index_size] {
   if edit @blocks[u32(id)] is :index(index) { index } else { panic("expected an index") }
 }
+
+pub fn Pool.hole_block(self, id: BlockId) -> edit HoleBlock {
+  if edit @blocks[u32(id)] is :holes(holes) { holes } else { panic("expected a block of holes") }
+}
+
+pub fn Pool.hole(self, id: HoleId) -> edit HoleNode {
+  @hole_block(BlockId(u32(id) / holes_per_block)).slots[u32(id) % holes_per_block]
+}
+
+pub fn hole_id(block: BlockId, slot: u8) -> HoleId { HoleId(u32(block) * holes_per_block + slot) }
