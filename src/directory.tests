@@ -1,0 +1,23 @@
+test "blocks are found until they're removed, even when their hashes collide" (toggles: List<u8>) {
+  var directory = Directory.new(8, [0; 16]), is_added = [false; 8]
+  hashes = [Hash(0), Hash(0xffff_ffff)]
+  for toggle in toggles {
+    number = u32(toggle % 8)
+    hash = hashes[number % 2]
+    if is_added[number] {
+      directory.remove(hash, BlockId(number))
+    } else {
+      directory.add(hash, BlockId(number))
+    }
+
+    is_added[number] = not is_added[number]
+    for wanted in 0..8 {
+      found = directory.find(hashes[wanted % 2], block => u32(block) == wanted)
+      expect (found is not none) == is_added[wanted]
+    }
+  }
+}
+
+test "the hash depends on the secret" {
+  expect Directory.new(8, [0; 16]).hash(1) != Directory.new(8, [1; 16]).hash(1)
+}
