@@ -2,8 +2,8 @@
 // be put to any use. So there's only one resource to run out of, and freed memory always fits the
 // next need.
 //
-// This module has the layout of each kind of block. Using a block as the wrong kind, or after it
-// has been freed, is a bug that panics.
+// Using a block as the wrong kind, or while it's free, is a bug that panics.
+import ./ledger { Partial }
 
 // No kind of block is larger than a page of this many bytes.
 pub const block_size = 256
@@ -19,6 +19,7 @@ pub type Block =
   | page([u8; block_size])
   | index([BlockId?; index_size])
   | holes(HoleBlock)
+  | partial(Partial)
 
 // A block's number and a slot in it, as `block * holes_per_block + slot`.
 pub type HoleId = distinct u32
@@ -57,6 +58,12 @@ pub fn Pool.free(edit self, id: BlockId) {
   @blocks[u32(id)] = :free(@first_free)
   @first_free = id
   @used -= 1
+}
+
+pub fn Pool.block(self, id: BlockId) -> read Block { @blocks[u32(id)] }
+
+pub fn Pool.partial(self, id: BlockId) -> edit Partial {
+  if edit @blocks[u32(id)] is :partial(partial) { partial } else { panic("expected a partial") }
 }
 
 pub fn Pool.page(self, id: BlockId) -> edit [u8; block_size] {

@@ -1,0 +1,118 @@
+import random
+
+// A reassembler, and the reports that it has made.
+data Receiver { reassembler: Reassembler, reports: List<(u32, u32, Reason)> = [] }
+
+fn Receiver.new(blocks: Int) -> Receiver {
+  Receiver { reassembler: Reassembler.new(blocks * block_size, [7; 16]) }
+}
+
+fn Receiver.receive(edit self, fragment: Fragment) -> Outcome {
+  @reassembler.receive(
+    fragment,
+    lost => @reports.push((lost.id.sender, lost.id.number, lost.reason)),
+  )
+}
+
+// Starts a datagram that takes three blocks: its record, its holes and a page.
+fn Receiver.start(edit self, sender: u32, number: u32) {
+  expect @receive(middle(sender, number, 0, "a")) == :incomplete
+}
+
+fn Receiver.can_finish(edit self, sender: u32, number: u32) -> Bool {
+  @receive(last(sender, number, 1, "b")) == delivered("ab")
+}
+
+fn middle(sender: u32, number: u32, offset: Offset, payload: [u8]) -> Fragment {
+  Fragment { id: DatagramId { sender, number }, offset, is_last: false, payload }
+}
+
+fn last(sender: u32, number: u32, offset: Offset, payload: [u8]) -> Fragment {
+  Fragment { ..middle(sender, number, offset, payload), is_last: true }
+}
+
+fn delivered(datagram: [u8]) -> Outcome { :delivered(datagram.list()) }
+
+fn pages(count: Int) -> List<u8> { List.filled(count * block_size, 'a') }
+
+fn over_link(packets: [List<u8>], mtu: Mtu) -> List<List<u8>> {
+  packets.flat_map(packet => Fragment.decode(packet).split(mtu).map(piece => piece.encode()))
+}
+
+test "a datagram that's split at three hops and shuffled is delivered by its final piece" (
+  seed: u32,
+) {
+  // The pool has room for the bytes, and for a hole at every other one of them.
+  var rng = random.new(seed), receiver = Receiver.new(500)
+  datagram = rng.bytes(rng.below(10_000))
+  var packets: List<List<u8>> = [last(1, 1, 0, datagram).encode()]
+  for widest in [3000, 600, 200] {
+    packets = over_link(packets, header_size + 1 + rng.below(widest))
+  }
+
+  rng.shuffle(edit packets)
+
+  for index, packet in packets {
+    expected = if index == packets.size - 1 { delivered(datagram) } else { :incomplete }
+    expect receiver.receive(Fragment.decode(packet)) == expected
+  }
+
+  expect receiver.reports.is_empty() and receiver.reassembler.used() == 0
+}
+
+test "datagrams that share only a sender or only a number aren't mixed" {
+  var receiver = Receiver.new(100)
+  receiver.start(1, 1)
+  expect not receiver.can_finish(1, 2) and not receiver.can_finish(2, 1)
+  expect receiver.can_finish(1, 1)
+}
+
+test "the holes say what's missing" {
+  var receiver = Receiver.new(100)
+  id = DatagramId { sender: 1, number: 1 }
+  expect receiver.reassembler.holes(id) is none
+  receiver.start(1, 1)
+  expect receiver.reassembler.holes(id) == [Hole { start: 1, end: max_datagram_size }].list()
+  expect receiver.receive(last(1, 1, 8, "z")) == :incomplete
+  expect receiver.reassembler.holes(id) == [Hole { start: 1, end: 8 }].list()
+}
+
+test "one wrong byte in an overlap discards the datagram, even from a fragment that's all of it" {
+  var receiver = Receiver.new(100), bytes = pages(3)
+  expect receiver.receive(middle(1, 1, 0, bytes)) == :incomplete
+  bytes[each(0, 255, 256, 767)] = 'X'
+  expect receiver.receive(last(1, 1, 0, bytes)) == :discarded
+  expect receiver.reports == [(1, 1, :conflicting_bytes)]
+}
+
+test "when room runs out the oldest datagram goes, unless it's the one that needs the room" {
+  var receiver = Receiver.new(10)
+  for number in 1..=4 { receiver.start(1, u32(number)) }
+  expect receiver.reports == [(1, 1, :pool_full)]
+  expect receiver.receive(middle(1, 2, 0, pages(3))) == :incomplete
+  expect receiver.reports == [(1, 1, :pool_full), (1, 3, :pool_full)]
+  expect receiver.can_finish(1, 4)
+}
+
+test "a repeat, a final piece and a whole datagram need no room" {
+  var receiver = Receiver.new(4)
+  receiver.start(1, 1)
+  receiver.start(1, 1)
+  expect receiver.receive(last(2, 1, 0, pages(9))) == delivered(pages(9))
+  expect receiver.receive(last(1, 1, 1, pages(9))) == delivered(pages(9) + ['a'])
+  expect receiver.reports.is_empty()
+}
+
+test "nothing is abandoned for a fragment that could never fit" {
+  var receiver = Receiver.new(10)
+  receiver.start(1, 1)
+  expect receiver.receive(middle(2, 1, 0, pages(8))) == :discarded
+  expect receiver.reports == [(2, 1, :too_large)]
+  expect receiver.can_finish(1, 1)
+}
+
+test "a pool that's too small for anything says so" {
+  var receiver = Receiver.new(each(0..3))
+  expect receiver.receive(middle(1, 1, 0, "a")) == :discarded
+  expect receiver.reports == [(1, 1, :too_large)] and receiver.reassembler.used() == 0
+}
