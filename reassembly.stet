@@ -32,7 +32,8 @@ pub data Abandoned { id: DatagramId, reason: Reason }
 pub table Reason      | explanation: Str {
   conflicting_bytes   | "overlapping fragments disagree"
   conflicting_lengths | "fragments disagree about where it ends"
-  pool_full           | "room ran out, and it was the oldest"
+  over_share          | "room ran out, and its sender was over its share"
+  pool_full           | "room ran out with nobody over their share, and it was the oldest"
   too_large           | "it wouldn't fit even in an empty pool"
 }
 
@@ -42,23 +43,25 @@ pub Abandoned is Shown {
   }
 }
 
-// A fragment is checked before anything is abandoned for it. That can take a block for its
-// datagram's record and one for its holes, so the pool has this many beyond its capacity.
-const spare_blocks = 2
+// A fragment is checked before anything is abandoned for it. That can take a block each for its
+// sender's account, its datagram's record and its holes, so the pool has these beyond its capacity.
+const spare_blocks = 3
 
 // Rebuilds datagrams from their fragments. `capacity` is in blocks.
 pub type Reassembler { pool: Pool, ledger: Ledger, capacity: Size }
 
-// Sets aside all the memory that partial datagrams will use. The secret is 16 bytes that senders
-// can't guess, such as `Random.bytes(16)`.
-pub fn Reassembler.new(pool_size: PoolSize, secret: [u8]) -> Reassembler {
+// Sets aside all the memory that partial datagrams will use. Each sender has a share of this many
+// bytes, and may use more while there's room. The secret is 16 bytes that senders can't guess, such
+// as `Random.bytes(16)`.
+pub fn Reassembler.new(pool_size: PoolSize, share: Size, secret: [u8]) -> Reassembler {
   require secret.size == 16
 
   var key = [u8(0); 16]
   key.copy_from(secret)
   capacity = pool_size / block_size
   blocks = u32(capacity + spare_blocks)
-  Reassembler { pool: Pool.new(blocks), ledger: Ledger.new(blocks, key), capacity }
+  ledger = Ledger.new(blocks, share / block_size, key)
+  Reassembler { pool: Pool.new(blocks), ledger, capacity }
 }
 
 // Takes in a fragment, and returns its datagram if that's now complete. It calls `report` for each
@@ -97,7 +100,14 @@ pub fn Reassembler.holes(self, id: DatagramId) -> List<Hole>? {
 // Returns how many bytes of the pool are in use, bookkeeping included.
 pub fn Reassembler.used(self) -> Size { @pool.used * block_size }
 
-// Makes room for an admitted fragment's bytes, and stores them.
+// Returns how many bytes of the pool count toward a sender's share.
+pub fn Reassembler.used_by(self, sender: u32) -> Size {
+  account = @ledger.find_account(@pool, sender) else return 0
+  @pool.account(account).blocks * block_size
+}
+
+// Makes room for an admitted fragment's bytes, and stores them. They're charged first, so that a
+// sender can't push others out with the very fragment that takes it over its share.
 fn Reassembler.hold(
   edit self,
   record: BlockId,
@@ -106,13 +116,17 @@ fn Reassembler.hold(
   report: fn(Abandoned),
 ) -> Outcome {
   @ledger.charge(edit @pool, record, assembly.blocks_needed(@pool, fragment))
-  if @pool.partial(record).blocks > @capacity {
+
+  // Even alone in the pool, it would have to leave a block for its sender's account.
+  if @pool.partial(record).blocks >= @capacity {
     @abandon(record, :too_large, report)
     return :discarded
   }
 
   while @ledger.blocks > @capacity {
-    @abandon(@ledger.choose_victim(@pool, record), :pool_full, report)
+    victim = @ledger.choose_victim(@pool, record)
+    @abandon(victim.record, if victim.is_over_share { :over_share } else { :pool_full }, report)
+    if victim.record == record { return :discarded }
   }
 
   assembly.store(edit @pool, fragment)

@@ -3,8 +3,9 @@ import random
 // A reassembler, and the reports that it has made.
 data Receiver { reassembler: Reassembler, reports: List<(u32, u32, Reason)> = [] }
 
-fn Receiver.new(blocks: Int) -> Receiver {
-  Receiver { reassembler: Reassembler.new(blocks * block_size, [7; 16]) }
+// Sizes are in blocks. By default, nobody is ever over their share.
+fn Receiver.new(blocks: Int, share: Int = 1000) -> Receiver {
+  Receiver { reassembler: Reassembler.new(blocks * block_size, share * block_size, [7; 16]) }
 }
 
 fn Receiver.receive(edit self, fragment: Fragment) -> Outcome {
@@ -14,7 +15,8 @@ fn Receiver.receive(edit self, fragment: Fragment) -> Outcome {
   )
 }
 
-// Starts a datagram that takes three blocks: its record, its holes and a page.
+// Starts a datagram that takes three blocks: its record, its holes and a page. A sender's first
+// takes one more, for the account.
 fn Receiver.start(edit self, sender: u32, number: u32) {
   expect @receive(middle(sender, number, 0, "a")) == :incomplete
 }
@@ -86,7 +88,7 @@ test "one wrong byte in an overlap discards the datagram, even from a fragment t
 }
 
 test "when room runs out the oldest datagram goes, unless it's the one that needs the room" {
-  var receiver = Receiver.new(10)
+  var receiver = Receiver.new(11)
   for number in 1..=4 { receiver.start(1, u32(number)) }
   expect receiver.reports == [(1, 1, :pool_full)]
   expect receiver.receive(middle(1, 2, 0, pages(3))) == :incomplete
@@ -112,7 +114,50 @@ test "nothing is abandoned for a fragment that could never fit" {
 }
 
 test "a pool that's too small for anything says so" {
-  var receiver = Receiver.new(each(0..3))
+  var receiver = Receiver.new(each(0..4))
   expect receiver.receive(middle(1, 1, 0, "a")) == :discarded
   expect receiver.reports == [(1, 1, :too_large)] and receiver.reassembler.used() == 0
+}
+
+test "a flood only costs the sender that's over its share, though another's datagram is older" {
+  var receiver = Receiver.new(20, share: 4)
+  receiver.start(1, 0)
+  for number in 0..5 { receiver.start(2, u32(number)) }
+  expect receiver.reports.is_empty() and receiver.reassembler.used_by(2) == 16 * block_size
+
+  for number in 5..105 { receiver.start(2, u32(number)) }
+  expect receiver.reports == List.filled_by(100, number => (u32(2), u32(number), Reason.over_share))
+  expect receiver.can_finish(1, 0) and receiver.reassembler.used_by(1) == 0
+}
+
+test "a sender stops paying first once it's back within its share" {
+  var receiver = Receiver.new(12, share: 4)
+  receiver.start(1, 1)
+  receiver.start(2, 1)
+  receiver.start(2, 2)
+  receiver.start(3, 1)
+  receiver.start(4, 1)
+  expect receiver.reports == [(2, 1, :over_share), (1, 1, :pool_full)]
+}
+
+test "the fragment that takes a sender over its share can't push out one that's within" {
+  var receiver = Receiver.new(10, share: 5)
+  receiver.start(1, 1)
+  expect receiver.receive(middle(2, 1, 0, pages(4))) == :discarded
+  expect receiver.reports == [(2, 1, :over_share)]
+  expect receiver.can_finish(1, 1)
+}
+
+test "holes count toward a share, as bytes do" {
+  var receiver = Receiver.new(12, share: 4)
+  receiver.start(1, 1)
+  for offset in 0..140 by 2 { _ = receiver.receive(middle(2, 1, offset, "a")) }
+  expect receiver.reports == [(2, 1, :over_share)]
+}
+
+test "a pool that's full of other senders' scraps still has room for a newcomer's share" {
+  var receiver = Receiver.new(100, share: 30)
+  for sender in 100..200 { receiver.start(u32(sender), 1) }
+  expect receiver.receive(middle(1, 1, 0, pages(26))) == :incomplete
+  expect receiver.reassembler.used_by(1) == 30 * block_size
 }

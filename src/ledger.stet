@@ -1,42 +1,70 @@
-// Keeps a record of each partial datagram and of the blocks that it's charged for, and chooses
-// which to abandon when room runs out. The records are blocks of the pool too.
+// Keeps a record of each partial datagram and each sender, with the blocks that they're charged
+// for, and chooses what to abandon when room runs out. The records are blocks of the pool too.
 import ./assembly { Assembly }
 import ./directory { Directory, Hash }
 import ./fragments { DatagramId }
 import ./pool { BlockId, Pool }
 import ./queues { Links, Queue }
 
-// `blocks` counts this record too.
-pub data Partial { id: DatagramId, hash: Hash, blocks: Size, assembly: Assembly, in_pool: Links }
-
-pub type Ledger {
-  directory: Directory,
-  // Oldest first.
-  partials: Queue,
-  pub readonly blocks: Size,
+// A partial datagram. `blocks` counts this record too.
+pub data Partial {
+  id: DatagramId,
+  hash: Hash,
+  account: BlockId,
+  assembly: Assembly,
+  blocks: Size = 0,
+  in_pool: Links = Links.new(),
+  in_account: Links = Links.new(),
 }
 
-pub fn Ledger.new(pool_size: u32, secret: [u8; 16]) -> Ledger {
-  directory = Directory.new(pool_size, secret)
-  Ledger { directory, partials: Queue.new(:all_partials), blocks: 0 }
+// A sender has an account for as long as it has a partial datagram. `blocks` counts this record and
+// all of those datagrams.
+pub data Account {
+  sender: u32,
+  hash: Hash,
+  blocks: Size = 0,
+  partials: Queue = Queue.new(:own_partials),
+  in_over_share: Links = Links.new(),
+}
+
+// The datagram to abandon next.
+pub data Victim { record: BlockId, is_over_share: Bool }
+
+// Sizes are in blocks. Each queue is in the order that its records joined it.
+pub type Ledger {
+  share: Size,
+  directory: Directory,
+  partials: Queue = Queue.new(:all_partials),
+  over_share: Queue = Queue.new(:accounts_over_share),
+  pub readonly blocks: Size = 0,
+}
+
+pub fn Ledger.new(pool_size: u32, share: Size, secret: [u8; 16]) -> Ledger {
+  Ledger { share, directory: Directory.new(pool_size, secret) }
 }
 
 pub fn Ledger.find(self, pool: Pool, id: DatagramId) -> BlockId? {
   @directory.find(@hash(id), block => pool.block(block) is :partial(partial) and partial.id == id)
 }
 
-fn Ledger.hash(self, id: DatagramId) -> Hash {
-  @directory.hash((u64(id.sender) << 32) | u64(id.number))
+pub fn Ledger.find_account(self, pool: Pool, sender: u32) -> BlockId? {
+  hash = @directory.hash(sender)
+  @directory.find(hash, block => pool.block(block) is :account(found) and found.sender == sender)
 }
 
 // Starts a partial datagram, charges it for the blocks that this takes, and returns its record.
 pub fn Ledger.open(edit self, edit pool: Pool, id: DatagramId) -> BlockId {
+  account = @find_account(pool, id.sender) else @open_account(edit pool, id.sender)
   used_before = pool.used
   hash = @hash(id)
   assembly = Assembly.new(edit pool)
-  record = pool.allocate(:partial(Partial { id, hash, blocks: 0, assembly, in_pool: Links.new() }))
+  record = pool.allocate(:partial(Partial { id, hash, account, assembly }))
   @directory.add(hash, record)
   @partials.push(edit pool, record)
+
+  var own = pool.account(account).partials
+  own.push(edit pool, record)
+  pool.account(account).partials = own
   @charge(edit pool, record, pool.used - used_before)
   record
 }
@@ -46,18 +74,59 @@ pub fn Ledger.close(edit self, edit pool: Pool, record: BlockId) {
   partial = pool.partial(record)
   partial.assembly.free(edit pool)
   @charge(edit pool, record, -partial.blocks)
-  @partials.remove(edit pool, record)
   @directory.remove(partial.hash, record)
+  @partials.remove(edit pool, record)
+
+  var own = pool.account(partial.account).partials
+  own.remove(edit pool, record)
+  pool.account(partial.account).partials = own
   pool.free(record)
+  if own.first is none { @close_account(edit pool, partial.account) }
 }
 
-// A negative number of blocks is a refund.
+// Charges a datagram and its sender. A negative number of blocks is a refund.
 pub fn Ledger.charge(edit self, edit pool: Pool, record: BlockId, blocks: Int) {
   pool.partial(record).blocks += blocks
-  @blocks += blocks
+  @charge_account(edit pool, pool.partial(record).account, blocks)
 }
 
-// Chooses the datagram to abandon when the one in `growing` needs room.
-pub fn Ledger.choose_victim(self, pool: Pool, growing: BlockId) -> BlockId {
-  @partials.first_except(pool, growing) else panic("a datagram that's alone in the pool fits")
+// Chooses the datagram to abandon when the one in `growing` needs room. Senders that are over their
+// share pay first, in the order that they went over it. `growing` is making progress, so it's only
+// chosen if its sender has to pay and has nothing else.
+pub fn Ledger.choose_victim(self, pool: Pool, growing: BlockId) -> Victim {
+  if @over_share.first is some(account) {
+    record = pool.account(account).partials.first_except(pool, growing) else growing
+    return Victim { record, is_over_share: true }
+  }
+
+  record = @partials.first_except(pool, growing) else panic("a datagram that's alone fits the pool")
+  Victim { record, is_over_share: false }
+}
+
+fn Ledger.hash(self, id: DatagramId) -> Hash {
+  @directory.hash((u64(id.sender) << 32) | u64(id.number))
+}
+
+fn Ledger.open_account(edit self, edit pool: Pool, sender: u32) -> BlockId {
+  hash = @directory.hash(sender)
+  account = pool.allocate(:account(Account { sender, hash }))
+  @directory.add(hash, account)
+  @charge_account(edit pool, account, 1)
+  account
+}
+
+fn Ledger.close_account(edit self, edit pool: Pool, account: BlockId) {
+  @charge_account(edit pool, account, -1)
+  @directory.remove(pool.account(account).hash, account)
+  pool.free(account)
+}
+
+// Every charge goes through here, so `over_share` has exactly the accounts that are over.
+fn Ledger.charge_account(edit self, edit pool: Pool, account: BlockId, blocks: Int) {
+  before = pool.account(account).blocks
+  after = before + blocks
+  pool.account(account).blocks = after
+  @blocks += blocks
+  if before <= @share < after { @over_share.push(edit pool, account) }
+  if after <= @share < before { @over_share.remove(edit pool, account) }
 }

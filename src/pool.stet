@@ -3,7 +3,7 @@
 // next need.
 //
 // Using a block as the wrong kind, or while it's free, is a bug that panics.
-import ./ledger { Partial }
+import ./ledger { Account, Partial }
 
 // No kind of block is larger than a page of this many bytes.
 pub const block_size = 256
@@ -20,6 +20,7 @@ pub type Block =
   | index([BlockId?; index_size])
   | holes(HoleBlock)
   | partial(Partial)
+  | account(Account)
 
 // A block's number and a slot in it, as `block * holes_per_block + slot`.
 pub type HoleId = distinct u32
@@ -64,6 +65,10 @@ pub fn Pool.block(self, id: BlockId) -> read Block { @blocks[u32(id)] }
 
 pub fn Pool.partial(self, id: BlockId) -> edit Partial {
   if edit @blocks[u32(id)] is :partial(partial) { partial } else { panic("expected a partial") }
+}
+
+pub fn Pool.account(self, id: BlockId) -> edit Account {
+  if edit @blocks[u32(id)] is :account(account) { account } else { panic("expected an account") }
 }
 
 pub fn Pool.page(self, id: BlockId) -> edit [u8; block_size] {

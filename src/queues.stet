@@ -5,7 +5,7 @@ import ./pool { BlockId, Pool }
 pub type Links { previous: BlockId?, next: BlockId? }
 
 // Says which records a queue holds, and which of their links it uses.
-pub type Kind = | all_partials
+pub type Kind = all_partials | own_partials | accounts_over_share
 
 pub type Queue { kind: Kind, pub readonly first: BlockId?, last: BlockId? }
 
@@ -37,5 +37,7 @@ pub fn Queue.first_except(self, pool: Pool, spared: BlockId) -> BlockId? {
 fn links(pool: Pool, kind: Kind, record: BlockId) -> edit Links {
   match kind {
     :all_partials => pool.partial(record).in_pool
+    :own_partials => pool.partial(record).in_account
+    :accounts_over_share => pool.account(record).in_over_share
   }
 }
