@@ -72,7 +72,7 @@ pub fn Reassembler.receive(edit self, fragment: Fragment, report: fn(Abandoned))
     @ledger.open(edit @pool, fragment.id)
   }
 
-  var assembly = @pool.partial(record).assembly
+  var assembly = @pool.partial(record).assembly else return :discarded
   used_before = @pool.used
   verdict = assembly.admit(edit @pool, fragment)
   @pool.partial(record).assembly = assembly
@@ -94,7 +94,8 @@ pub fn Reassembler.receive(edit self, fragment: Fragment, report: fn(Abandoned))
 // fragment arrives, the last hole runs to `max_datagram_size`.
 pub fn Reassembler.holes(self, id: DatagramId) -> List<Hole>? {
   record = try @ledger.find(@pool, id)
-  @pool.partial(record).assembly.missing(@pool)
+  assembly = try @pool.partial(record).assembly
+  assembly.missing(@pool)
 }
 
 // Returns how many bytes of the pool are in use, bookkeeping included.
@@ -134,18 +135,23 @@ fn Reassembler.hold(
   :incomplete
 }
 
+// Leaves a tombstone. Without one, a second copy of the bad fragment could start the datagram
+// again, and the good fragments that are still on their way would finish it.
 fn Reassembler.discard(
   edit self,
   record: BlockId,
   reason: Reason,
   report: fn(Abandoned),
 ) -> Outcome {
-  @abandon(record, reason, report)
+  @ledger.bury(edit @pool, record)
+  report(Abandoned { id: @pool.partial(record).id, reason })
   :discarded
 }
 
 fn Reassembler.abandon(edit self, record: BlockId, reason: Reason, report: fn(Abandoned)) {
-  id = @pool.partial(record).id
+  partial = @pool.partial(record)
   @ledger.close(edit @pool, record)
-  report(Abandoned { id, reason })
+
+  // A tombstone's datagram was reported when it was discarded.
+  if partial.assembly is not none { report(Abandoned { id: partial.id, reason }) }
 }

@@ -161,3 +161,21 @@ test "a pool that's full of other senders' scraps still has room for a newcomer'
   expect receiver.receive(middle(1, 1, 0, pages(26))) == :incomplete
   expect receiver.reassembler.used_by(1) == 30 * block_size
 }
+
+test "a forged fragment that's sent twice doesn't get into the datagram" {
+  var receiver = Receiver.new(100)
+  receiver.start(1, 1)
+  for _ in 0..2 { expect receiver.receive(middle(1, 1, 0, "X")) == :discarded }
+  expect receiver.receive(last(1, 1, 1, "b")) == :discarded
+  expect receiver.reports == [(1, 1, :conflicting_bytes)]
+  expect receiver.reassembler.used() == 2 * block_size
+}
+
+test "a tombstone gives way when room runs out, with no second report" {
+  var receiver = Receiver.new(4)
+  receiver.start(1, 1)
+  expect receiver.receive(last(1, 1, 0, "")) == :discarded
+  receiver.start(2, 1)
+  expect receiver.reports == [(1, 1, :conflicting_lengths)]
+  expect receiver.reassembler.used_by(1) == 0
+}

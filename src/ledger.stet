@@ -6,12 +6,13 @@ import ./fragments { DatagramId }
 import ./pool { BlockId, Pool }
 import ./queues { Links, Queue }
 
-// A partial datagram. `blocks` counts this record too.
+// A partial datagram. `blocks` counts this record too. One with no assembly is a tombstone, which
+// remembers that the datagram was discarded.
 pub data Partial {
   id: DatagramId,
   hash: Hash,
   account: BlockId,
-  assembly: Assembly,
+  assembly: Assembly?,
   blocks: Size = 0,
   in_pool: Links = Links.new(),
   in_account: Links = Links.new(),
@@ -72,7 +73,7 @@ pub fn Ledger.open(edit self, edit pool: Pool, id: DatagramId) -> BlockId {
 // Frees a partial datagram and its record.
 pub fn Ledger.close(edit self, edit pool: Pool, record: BlockId) {
   partial = pool.partial(record)
-  partial.assembly.free(edit pool)
+  if partial.assembly is some(assembly) { assembly.free(edit pool) }
   @charge(edit pool, record, -partial.blocks)
   @directory.remove(partial.hash, record)
   @partials.remove(edit pool, record)
@@ -82,6 +83,13 @@ pub fn Ledger.close(edit self, edit pool: Pool, record: BlockId) {
   pool.account(partial.account).partials = own
   pool.free(record)
   if own.first is none { @close_account(edit pool, partial.account) }
+}
+
+// Frees all of a datagram but its record, which stays as a tombstone.
+pub fn Ledger.bury(edit self, edit pool: Pool, record: BlockId) {
+  assembly = pool.partial(record).assembly.take() else panic("a datagram is only buried once")
+  assembly.free(edit pool)
+  @charge(edit pool, record, 1 - pool.partial(record).blocks)
 }
 
 // Charges a datagram and its sender. A negative number of blocks is a refund.
