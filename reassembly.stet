@@ -35,6 +35,7 @@ pub table Reason      | explanation: Str {
   over_share          | "room ran out, and its sender was over its share"
   pool_full           | "room ran out with nobody over their share, and it was the oldest"
   too_large           | "it wouldn't fit even in an empty pool"
+  timed_out           | "it was still incomplete at a second sweep"
 }
 
 pub Abandoned is Shown {
@@ -88,6 +89,14 @@ pub fn Reassembler.receive(edit self, fragment: Fragment, report: fn(Abandoned))
       :delivered(datagram)
     }
   }
+}
+
+// Abandons the datagrams that were already incomplete at the previous sweep. If you call this every
+// 30 seconds, a datagram has from 30 to 60 seconds to arrive. That keeps the remains of an old
+// datagram from being joined to a new one, once its sender has come round to the same number.
+pub fn Reassembler.sweep(edit self, report: fn(Abandoned)) {
+  while @ledger.first_stale(@pool) is some(record) { @abandon(record, :timed_out, report) }
+  @ledger.begin_period()
 }
 
 // Returns a partial datagram's holes in order, or none if it isn't being rebuilt. Until its last

@@ -9,10 +9,15 @@ fn Receiver.new(blocks: Int, share: Int = 1000) -> Receiver {
 }
 
 fn Receiver.receive(edit self, fragment: Fragment) -> Outcome {
-  @reassembler.receive(
-    fragment,
-    lost => @reports.push((lost.id.sender, lost.id.number, lost.reason)),
-  )
+  @reassembler.receive(fragment, report => @reports.push(flattened(report)))
+}
+
+fn Receiver.sweep(edit self) {
+  @reassembler.sweep(report => @reports.push(flattened(report)))
+}
+
+fn flattened(report: Abandoned) -> (u32, u32, Reason) {
+  (report.id.sender, report.id.number, report.reason)
 }
 
 // Starts a datagram that takes three blocks: its record, its holes and a page. A sender's first
@@ -178,4 +183,25 @@ test "a tombstone gives way when room runs out, with no second report" {
   receiver.start(2, 1)
   expect receiver.reports == [(1, 1, :conflicting_lengths)]
   expect receiver.reassembler.used_by(1) == 0
+}
+
+test "a datagram times out at its second sweep, even if fragments keep coming" {
+  var receiver = Receiver.new(100)
+  receiver.start(1, 1)
+  receiver.sweep()
+  expect receiver.reports.is_empty()
+  expect receiver.receive(middle(1, 1, 5, "f")) == :incomplete
+  receiver.start(1, 2)
+  receiver.sweep()
+  expect receiver.reports == [(1, 1, :timed_out)]
+  expect receiver.can_finish(1, 2) and receiver.reassembler.used() == 0
+}
+
+test "a discarded datagram's number can be used again after two sweeps" {
+  var receiver = Receiver.new(100)
+  receiver.start(1, 1)
+  expect receiver.receive(middle(1, 1, 0, "X")) == :discarded
+  for _ in 0..2 { receiver.sweep() }
+  receiver.start(1, 1)
+  expect receiver.can_finish(1, 1) and receiver.reports == [(1, 1, :conflicting_bytes)]
 }

@@ -6,6 +6,9 @@ import ./fragments { DatagramId }
 import ./pool { BlockId, Pool }
 import ./queues { Links, Queue }
 
+// Counts the sweeps that there have been.
+pub type Period = distinct Int
+
 // A partial datagram. `blocks` counts this record too. One with no assembly is a tombstone, which
 // remembers that the datagram was discarded.
 pub data Partial {
@@ -13,6 +16,7 @@ pub data Partial {
   hash: Hash,
   account: BlockId,
   assembly: Assembly?,
+  opened_in: Period,
   blocks: Size = 0,
   in_pool: Links = Links.new(),
   in_account: Links = Links.new(),
@@ -37,6 +41,7 @@ pub type Ledger {
   directory: Directory,
   partials: Queue = Queue.new(:all_partials),
   over_share: Queue = Queue.new(:accounts_over_share),
+  period: Period = 0,
   pub readonly blocks: Size = 0,
 }
 
@@ -59,7 +64,7 @@ pub fn Ledger.open(edit self, edit pool: Pool, id: DatagramId) -> BlockId {
   used_before = pool.used
   hash = @hash(id)
   assembly = Assembly.new(edit pool)
-  record = pool.allocate(:partial(Partial { id, hash, account, assembly }))
+  record = pool.allocate(:partial(Partial { id, hash, account, assembly, opened_in: @period }))
   @directory.add(hash, record)
   @partials.push(edit pool, record)
 
@@ -110,6 +115,14 @@ pub fn Ledger.choose_victim(self, pool: Pool, growing: BlockId) -> Victim {
   record = @partials.first_except(pool, growing) else panic("a datagram that's alone fits the pool")
   Victim { record, is_over_share: false }
 }
+
+// Returns the oldest record, if it was opened before this period began.
+pub fn Ledger.first_stale(self, pool: Pool) -> BlockId? {
+  oldest = try @partials.first
+  if pool.partial(oldest).opened_in < @period { oldest } else { none }
+}
+
+pub fn Ledger.begin_period(edit self) { @period += 1 }
 
 fn Ledger.hash(self, id: DatagramId) -> Hash {
   @directory.hash((u64(id.sender) << 32) | u64(id.number))
