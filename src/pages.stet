@@ -1,6 +1,6 @@
 // The bytes of one partial datagram. They're kept in pages under a tree of index blocks, like a
 // processor's page table, so a fragment at a far offset takes no memory for the gap before it.
-import ./fragments { Offset }
+import ./fragments { Offset, max_datagram_size }
 import ./pool { BlockId, Pool, block_size, index_bits, index_size }
 
 // Pages are at level 0, and the root is at level `height`. The blocks of a level are numbered from
@@ -28,6 +28,8 @@ pub fn Pages.blocks_needed(self, pool: Pool, start: Offset, end: Offset) -> Size
 }
 
 pub fn Pages.write(edit self, edit pool: Pool, start: Offset, bytes: [u8]) {
+  require start + bytes.size <= max_datagram_size
+
   if bytes.is_empty() { return }
   end = start + bytes.size
   root = @grow(edit pool, height_for((end - 1) / block_size))

@@ -1,0 +1,137 @@
+// Runs interleaved traffic from several senders through pools that are too small for it.
+import random { Rng }
+import reassembly { Abandoned, DatagramId, Fragment, Reason, Reassembler }
+import ./plain { PlainReassembler }
+
+const secret = [u8(7); 16]
+const senders: [u32; 4] = [0, 1, 2, 3]
+
+// A datagram's size, by its number.
+const sizes = [0, 5, 90, 256, 700, 1500, 8500]
+const noise: List<u8> = List.filled_by(9000, i => u8(i * i % 251))
+
+fn contents(id: DatagramId) -> [u8] { noise[id.sender * 10 + id.number..][..sizes[id.number]] }
+
+// Returns a few true fragments of one datagram, or now and then a spray of single bytes, which
+// leaves many holes. Senders with lower numbers are busier.
+fn honest_burst(edit rng: Rng) -> List<List<u8>> {
+  sender = senders[min(rng.below(senders.size), rng.below(senders.size))]
+  id = DatagramId { sender, number: u32(rng.below(sizes.size)) }
+  datagram = contents(id)
+  is_spray = rng.chance(0.05)
+  room = if is_spray { 1 } else { 1 + datagram.size / 4 + rng.below(datagram.size + 1) }
+  pieces = Fragment.whole(id, datagram).split(reassembly.header_size + room).list()
+  List.filled_by(if is_spray { 30 } else { 2 }, _ => pieces[rng.below(pieces.size)].encode())
+}
+
+// Changes a packet's last byte, its offset, or whether it's marked as last.
+fn forge(edit rng: Rng, edit packet: List<u8>) {
+  match rng.below(3) {
+    0 if packet.size > reassembly.header_size => packet[packet.size - 1] ^= 1
+    1 => packet[11] ^= 1
+    else => packet[8] ^= 0x80
+  }
+}
+
+// Returns the reports that both made. Sizes are in blocks.
+fn compare_with_plain(seed: u32, capacity: Int, share: Int) -> List<Abandoned> {
+  var rng = random.new(seed), reports = List<Abandoned>()
+  var real = Reassembler.new(capacity * 256, share * 256, secret)
+  var model = PlainReassembler { capacity, share }
+  for _ in 0..60 {
+    var burst = honest_burst(edit rng)
+    for edit packet in burst {
+      if rng.chance(0.05) { forge(edit rng, edit packet) }
+      fragment = Fragment.decode(packet)
+      expect real.receive(fragment, report => reports.push(report)) == model.receive(fragment)
+      expect real.holes(fragment.id) == model.holes(fragment.id)
+    }
+
+    if rng.chance(0.06) {
+      real.sweep(report => reports.push(report))
+      model.sweep()
+    }
+
+    expect reports == model.reports
+    expect real.used() == model.blocks() * 256
+    expect senders.all(sender => real.used_by(sender) == model.blocks_of(sender) * 256)
+  }
+
+  reports
+}
+
+test "it agrees with the plain version" (seed: u32, capacity: u8, share: u8) {
+  _ = compare_with_plain(seed, capacity, share % 64)
+}
+
+test "that comparison meets every reason for abandoning a datagram" {
+  var reports = List<Abandoned>()
+  for seed in 0..10 {
+    reports.append(compare_with_plain(u32(seed), 20 + seed * 5, 20))
+  }
+
+  expect Reason.all.all(reason => reports.any(report => report.reason == reason))
+}
+
+// This knows nothing of how blocks are counted or victims are chosen, so it can't share a mistake
+// with the plain version.
+test "honest senders come to no harm that the rules forbid" (seed: u32, pool: u16, share: u16) {
+  var rng = random.new(seed), real = Reassembler.new(pool, share, secret)
+  var waiting = Set<DatagramId>()
+  for _ in 0..100 {
+    for packet in honest_burst(edit rng) {
+      fragment = Fragment.decode(packet)
+      held_before = senders.map(sender => real.used_by(sender))
+      var reports = List<Abandoned>()
+      waiting.add(fragment.id)
+      if real.receive(fragment, report => reports.push(report)) is :delivered(datagram) {
+        expect datagram == contents(fragment.id) and reports.is_empty()
+        waiting.swap_remove(fragment.id)
+      }
+
+      for report in reports {
+        expect waiting.swap_remove(report.id)
+        expect report.reason is :over_share | :pool_full | :too_large
+        loser = report.id.sender
+        if loser != fragment.id.sender and held_before[loser] <= share {
+          expect senders.all(sender => real.used_by(sender) <= share)
+        }
+
+        // Here, a fragment never needs more than 2 KiB for bookkeeping and rounding up.
+        expect held_before.sum() + fragment.payload.size + 2048 > pool
+      }
+
+      expect real.used() <= pool
+      expect waiting.all(id => real.holes(id) is not none)
+    }
+  }
+
+  for _ in 0..2 {
+    real.sweep(report => { expect waiting.swap_remove(report.id) })
+  }
+
+  expect waiting.is_empty() and real.used() == 0
+}
+
+data WildPacket { sender: u8, number: u8, place: u32, payload: List<u8> }
+
+test "no header overfills the pool or leaks from it" (packets: List<WildPacket>, pool: u16) {
+  var real = Reassembler.new(pool, pool / 2, secret)
+  for wild in packets {
+    var packet = List<u8>()
+    for word in [u32(wild.sender % 3), u32(wild.number % 2), wild.place, u32(wild.payload.size)] {
+      packet.put_be32(word)
+    }
+
+    packet.extend(wild.payload)
+    fragment = Fragment.decode(packet) catch :too_long { continue }
+    _ = real.receive(fragment, _ => {})
+    expect real.used() <= pool
+  }
+
+  for _ in 0..2 {
+    real.sweep(_ => {})
+  }
+
+  expect real.used() == 0
+}
