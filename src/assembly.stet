@@ -48,6 +48,8 @@ pub fn Assembly.new(edit pool: Pool) -> Assembly {
 // Compares a fragment with what has arrived, and fills the holes that it covers. It allocates at
 // most one block, and none for a first fragment. After a conflict, the assembly can only be freed.
 pub fn Assembly.admit(edit self, edit pool: Pool, fragment: Fragment) -> Verdict {
+  claim never allocates
+
   @length = @length.after(fragment) else return :conflicting_lengths
   end = fragment.end()
 
@@ -76,11 +78,15 @@ fn Assembly.has_bytes(self, pool: Pool, start: Offset, bytes: [u8]) -> Bool {
 
 // Returns how many blocks `store` would allocate.
 pub fn Assembly.blocks_needed(self, pool: Pool, fragment: Fragment) -> Size {
+  claim never allocates
+
   @pages.blocks_needed(pool, fragment.offset, fragment.end())
 }
 
 // Keeps the bytes of an admitted fragment.
 pub fn Assembly.store(edit self, edit pool: Pool, fragment: Fragment) {
+  claim never allocates
+
   @pages.write(edit pool, fragment.offset, fragment.payload)
 }
 

@@ -50,6 +50,8 @@ pub fn Ledger.new(pool_size: u32, share: Size, secret: [u8; 16]) -> Ledger {
 }
 
 pub fn Ledger.find(self, pool: Pool, id: DatagramId) -> BlockId? {
+  claim never allocates
+
   @directory.find(@hash(id), block => pool.block(block) is :partial(partial) and partial.id == id)
 }
 
@@ -60,6 +62,8 @@ pub fn Ledger.find_account(self, pool: Pool, sender: u32) -> BlockId? {
 
 // Starts a partial datagram, charges it for the blocks that this takes, and returns its record.
 pub fn Ledger.open(edit self, edit pool: Pool, id: DatagramId) -> BlockId {
+  claim never allocates
+
   account = @find_account(pool, id.sender) else @open_account(edit pool, id.sender)
   used_before = pool.used
   hash = @hash(id)
@@ -77,6 +81,8 @@ pub fn Ledger.open(edit self, edit pool: Pool, id: DatagramId) -> BlockId {
 
 // Frees a partial datagram and its record.
 pub fn Ledger.close(edit self, edit pool: Pool, record: BlockId) {
+  claim never allocates
+
   partial = pool.partial(record)
   if partial.assembly is some(assembly) { assembly.free(edit pool) }
   @charge(edit pool, record, -partial.blocks)
@@ -92,6 +98,8 @@ pub fn Ledger.close(edit self, edit pool: Pool, record: BlockId) {
 
 // Frees all of a datagram but its record, which stays as a tombstone.
 pub fn Ledger.bury(edit self, edit pool: Pool, record: BlockId) {
+  claim never allocates
+
   assembly = pool.partial(record).assembly.take() else panic("a datagram is only buried once")
   assembly.free(edit pool)
   @charge(edit pool, record, 1 - pool.partial(record).blocks)
@@ -99,6 +107,8 @@ pub fn Ledger.bury(edit self, edit pool: Pool, record: BlockId) {
 
 // Charges a datagram and its sender. A negative number of blocks is a refund.
 pub fn Ledger.charge(edit self, edit pool: Pool, record: BlockId, blocks: Int) {
+  claim never allocates
+
   pool.partial(record).blocks += blocks
   @charge_account(edit pool, pool.partial(record).account, blocks)
 }
@@ -107,6 +117,8 @@ pub fn Ledger.charge(edit self, edit pool: Pool, record: BlockId, blocks: Int) {
 // share pay first, in the order that they went over it. `growing` is making progress, so it's only
 // chosen if its sender has to pay and has nothing else.
 pub fn Ledger.choose_victim(self, pool: Pool, growing: BlockId) -> Victim {
+  claim never allocates
+
   if @over_share.first is some(account) {
     record = pool.account(account).partials.first_except(pool, growing) else growing
     return Victim { record, is_over_share: true }

@@ -116,6 +116,8 @@ fn allocate_empty(edit pool: Pool, level: Int) -> BlockId {
 }
 
 fn free_tree(edit pool: Pool, block: BlockId, level: u8) {
+  claim terminates
+
   if level > 0 {
     for entry in 0..index_size {
       if pool.index(block)[entry] is some(child) { free_tree(edit pool, child, level - 1) }
