@@ -120,6 +120,7 @@ fn free_tree(edit pool: Pool, block: BlockId, level: u8) {
 
   if level > 0 {
     for entry in 0..index_size {
+      // allow(deep-input): Five levels of indexes reach the largest offset.
       if pool.index(block)[entry] is some(child) { free_tree(edit pool, child, level - 1) }
     }
   }
