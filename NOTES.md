@@ -7,6 +7,8 @@
 - **Does discarding a datagram cover its fragments that are still on their way?** Here it does, for
   as long as the pool remembers the discard. Otherwise a second copy of the bad fragment could start
   the datagram again, and the remaining good ones would finish it.
+- **Should partial datagrams time out?** The spec doesn't say. Here they only do if the caller
+  sweeps.
 
 ## Rules that must always hold
 1. A datagram is delivered only when every byte is present, and it's the bytes that were sent,
@@ -18,3 +20,19 @@
 5. Partial datagrams never take more memory than the pool, and give all of it back when they leave.
 6. No partial datagram is abandoned without a report that says why, or for room while there's room.
 7. Nothing that arrives from a link can crash the receiver.
+
+## Other rules
+- An arriving fragment counts toward its sender's share before anything is abandoned for it.
+- If several senders are over their share, the one that went over first pays until it's back within
+  its share, and then the next.
+- A datagram's age runs from its first fragment, and the oldest goes first. The one that needs the
+  room is passed over, unless its sender has to pay and has no other.
+- A repeated fragment, one that completes its datagram, and a whole datagram need no room.
+- A datagram that's discarded for a disagreement is reported once, and leaves a one-block tombstone
+  that's charged to its sender. Its later fragments come back `:discarded` until the tombstone is
+  swept or gives way for room, as a partial datagram would.
+- A datagram that's abandoned for any other reason is forgotten, and a later fragment starts it again.
+- A datagram keeps the blocks for the most holes that it has had, until it leaves the pool.
+- Fragments needn't be aligned, and may be empty. One that isn't marked as last may reach the
+  datagram's end, but nothing is delivered until a marked one has come.
+- The pool's size and the share are rounded down to whole blocks. A pool can be up to 64 GiB.
