@@ -16,7 +16,6 @@ pub fn pieces_are_sound(fragment: Fragment, mtu: Mtu) -> Bool {
 
   var pieces = fragment.split(mtu)
   loop {
-    invariant pieces.mtu == mtu
     invariant if pieces.rest is some(rest) { is_tail(rest, fragment) }
 
     piece = pieces.next() else return true
@@ -37,6 +36,7 @@ pub fn rejoined(fragment: Fragment, mtu: Mtu) -> List<u8> {
 
   var pieces = fragment.split(mtu), joined = List<u8>()
   loop {
+    // Each byte is either joined already or still to come.
     invariant joined + (pieces.rest?.payload else []) == fragment.payload
     decreases if pieces.rest is some(rest) { rest.payload.size + 1 } else { 0 }
 
