@@ -39,7 +39,7 @@ a lost fragment and a forged one.
 |-|-|
 | `Fragment.whole(id, bytes)` | Makes one fragment of a datagram, which can have up to 2^31 - 1 bytes. |
 | `fragment.split(mtu)` | Yields pieces whose packets fit a link, without copying. |
-| `fragment.encode()`, `Fragment.decode(packet)` | Write and read a packet. Its 16-byte header is described in src/fragments.stet. For another format, build each `Fragment` from its fields. |
+| `fragment.encode()`, `Fragment.decode(packet)` | Write and read a packet. Its 16-byte header is described in src/fragments.stet. For another format, build each `Fragment` from its fields, which panics if it ends past that size. |
 | `Reassembler.new(pool_size, share, secret)` | Sets the pool aside. Both sizes are in bytes. The secret keys its hash table. |
 | `receive(fragment, report)` | Returns `:delivered(bytes)`, `:incomplete` or `:discarded`, and reports each datagram that it abandons. |
 | `sweep(report)` | Abandons what was already incomplete at the previous sweep. |
@@ -55,7 +55,7 @@ a lost fragment and a forged one.
 | `too_large` | It wouldn't fit even in an empty pool. |
 | `timed_out` | It was still incomplete at a second sweep. |
 
-As with IP, a datagram whose fragments all arrive twice is delivered twice, and a sender shouldn't
+As with IP, a datagram whose fragments all arrive twice may be delivered twice, and a sender shouldn't
 reuse a number until two sweeps after its last fragment could have arrived. There's no checksum or
 signature, so damage is only noticed where fragments overlap, and a packet's sender is taken on
 trust. If you know better who sent it, put that in the fragment's id.
