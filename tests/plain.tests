@@ -1,11 +1,13 @@
-// A slow and obvious reassembler to compare the real one with. It has a cell for each byte, works
-// out every total afresh, and calls none of the package's code.
+// A slow and obvious reassembler to compare the real one with. It keeps every fragment as it came,
+// works out every total afresh, and calls none of the package's code.
 import reassembly { Abandoned, DatagramId, Fragment, Hole, Outcome, Reason }
+
+pub data Run { start: Int, end: Int, bytes: List<u8> }
 
 pub data PlainDatagram {
   id: DatagramId,
-  // These reach as far as any fragment has.
-  cells: List<u8?> = [],
+  // These are in order of their starts.
+  runs: List<Run> = [],
   has_end: Bool = false,
   is_discarded: Bool = false,
   was_swept: Bool = false,
@@ -37,8 +39,8 @@ pub fn PlainReassembler.receive(edit self, fragment: Fragment) -> Outcome {
   }
 
   datagram.add(fragment)
-  if datagram.has_end and datagram.cells.all(cell => cell is not none) {
-    bytes = datagram.cells.filter_map(cell => cell)
+  if datagram.has_end and datagram.holes().is_empty() {
+    bytes = datagram.joined()
     @forget(id)
     return :delivered(bytes)
   }
@@ -100,23 +102,30 @@ fn PlainReassembler.review(edit self, sender: u32) {
   }
 }
 
+// How far any fragment has reached.
+fn PlainDatagram.reach(self) -> Int { @runs.map(run => run.end).max() else 0 }
+
 fn PlainDatagram.conflict(self, fragment: Fragment) -> Reason? {
   end = fragment.offset + fragment.payload.size
-  if (@has_end and end > @cells.size) or (fragment.is_last and end < @cells.size) {
+  if (@has_end and end > @reach()) or (fragment.is_last and end < @reach()) {
     return :conflicting_lengths
   }
 
-  for i, byte in fragment.payload {
-    at = fragment.offset + i
-    if at < @cells.size and @cells[at] is some(held) and held != byte { return :conflicting_bytes }
+  for run in @runs {
+    for at in max(run.start, fragment.offset)..min(run.end, end) {
+      if run.bytes[at - run.start] != fragment.payload[at - fragment.offset] {
+        return :conflicting_bytes
+      }
+    }
   }
 
   none
 }
 
 fn PlainDatagram.add(edit self, fragment: Fragment) {
-  while @cells.size < fragment.offset + fragment.payload.size { @cells.push(none) }
-  for i, byte in fragment.payload { @cells[fragment.offset + i] = byte }
+  end = fragment.offset + fragment.payload.size
+  @runs.push(Run { start: fragment.offset, end, bytes: fragment.payload.list() })
+  @runs.sort_by(run => run.start)
   if fragment.is_last { @has_end = true }
   @most_holes = max(@most_holes, @holes().size)
   @blocks = 1 + @most_holes.ceil_div(13) + @page_and_index_blocks()
@@ -124,25 +133,33 @@ fn PlainDatagram.add(edit self, fragment: Fragment) {
 
 fn PlainDatagram.holes(self) -> List<Hole> {
   var holes = List<Hole>(), start = 0
-  for at, cell in @cells {
-    if cell is none { continue }
-    if start < at { holes.push(Hole { start, end: at }) }
-    start = at + 1
+  for run in @runs {
+    if run.bytes.is_empty() { continue }
+    if start < run.start { holes.push(Hole { start, end: run.start }) }
+    start = max(start, run.end)
   }
 
-  end = if @has_end { @cells.size } else { 0x7fff_ffff }
+  end = if @has_end { @reach() } else { 0x7fff_ffff }
   if start < end { holes.push(Hole { start, end }) }
   holes
+}
+
+fn PlainDatagram.joined(self) -> List<u8> {
+  var bytes = List.filled(@reach(), u8(0))
+  for run in @runs { bytes[run.start..run.end].copy_from(run.bytes) }
+  bytes
 }
 
 // Counts the pages that have a byte, then the groups of 32 that have a page, and so on until the
 // first group has everything.
 fn PlainDatagram.page_and_index_blocks(self) -> Int {
-  var level = List<Int>()
-  for page in 0..@cells.size.ceil_div(256) {
-    if @cells[page * 256..].first_items(256).any(cell => cell is not none) { level.push(page) }
+  var pages = Set<Int>()
+  for run in @runs {
+    if run.bytes.is_empty() { continue }
+    for page in run.start / 256..=(run.end - 1) / 256 { pages.add(page) }
   }
 
+  var level = pages.keys().sorted()
   var blocks = level.size
   while level.any(number => number > 0) {
     level = level.map(number => number / 32)
