@@ -6,7 +6,7 @@ pub module
 import ./src/assembly { Assembly }
 import ./src/fragments
 import ./src/holes
-import ./src/ledger { Ledger }
+import ./src/ledger { Ledger, Partial }
 import ./src/pool { BlockId, Pool, block_size }
 
 pub const header_size = fragments.header_size
@@ -76,7 +76,7 @@ pub fn Reassembler.receive(edit self, fragment: Fragment, report: fn(Abandoned))
   var assembly = @pool.partial(record).assembly else return :discarded
   used_before = @pool.used
   verdict = assembly.admit(edit @pool, fragment)
-  @pool.partial(record).assembly = assembly
+  @pool.set_partial(record, Partial { ..@pool.partial(record), assembly })
   @ledger.charge(edit @pool, record, @pool.used - used_before)
 
   match verdict {
@@ -140,7 +140,7 @@ fn Reassembler.hold(
   }
 
   assembly.store(edit @pool, fragment)
-  @pool.partial(record).assembly = assembly
+  @pool.set_partial(record, Partial { ..@pool.partial(record), assembly })
   :incomplete
 }
 

@@ -1,6 +1,6 @@
 // Rebuilds one datagram. A fragment goes in by two steps, so that the caller can make room between
 // them: `admit` checks it and fills its holes, and then `store` or `finish` takes its bytes.
-import ./fragments { Fragment, Offset, max_datagram_size }
+import ./fragments { DatagramId, Fragment, Offset, max_datagram_size }
 import ./holes { Hole, HoleList }
 import ./pages { Pages }
 import ./pool { Pool }
@@ -41,8 +41,12 @@ fn Length.after(self, fragment: Fragment) -> Length? {
 }
 
 // Allocates one block.
-pub fn Assembly.new(edit pool: Pool) -> Assembly {
-  Assembly { holes: HoleList.new(edit pool), pages: Pages.new(), length: :at_least(0) }
+pub fn Assembly.new(edit pool: Pool, id: ProofOnly<DatagramId>) -> Assembly {
+  Assembly {
+    holes: HoleList.new(edit pool, proof_only(:holes(id))),
+    pages: Pages.new(proof_only(:pages(id))),
+    length: :at_least(0),
+  }
 }
 
 // Compares a fragment with what has arrived, and fills the holes that it covers. It allocates at

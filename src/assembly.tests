@@ -1,7 +1,7 @@
-import ./fragments { DatagramId }
+const id = DatagramId { sender: 1, number: 1 }
 
 fn middle(offset: Offset, payload: [u8]) -> Fragment {
-  Fragment { id: DatagramId { sender: 1, number: 1 }, offset, is_last: false, payload }
+  Fragment { id, offset, is_last: false, payload }
 }
 
 fn last(offset: Offset, payload: [u8]) -> Fragment {
@@ -11,7 +11,7 @@ fn last(offset: Offset, payload: [u8]) -> Fragment {
 // Returns the datagram's text, or else the name of the verdict that it ended on.
 fn rebuilt(fragments: [Fragment]) -> Text {
   var pool = Pool.new(16)
-  var assembly = Assembly.new(edit pool)
+  var assembly = Assembly.new(edit pool, proof_only(id))
   for fragment in fragments {
     verdict = assembly.admit(edit pool, fragment)
     if verdict is :complete { return assembly.finish(pool, fragment).utf8_lossy() }

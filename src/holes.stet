@@ -5,14 +5,20 @@
 // a million holes and have each later fragment walk past them all. In the tree, a search takes
 // logarithmic time (amortized), and fragments that come in order find their hole at the root.
 import ./fragments { Offset, max_datagram_size }
-import ./pool { BlockId, HoleBlock, HoleId, HoleNode, Pool, hole_id, holes_per_block }
+import ./pool { BlockId, HoleBlock, HoleId, HoleNode, Owner, Pool, hole_id, holes_per_block }
 
 // The bytes in start..end haven't arrived.
 pub data Hole { start: Offset, end: Offset }
 
 // A datagram keeps its blocks of holes until it leaves the pool. The slots of filled holes wait in
 // `spare`, linked by their `after` child.
-pub type HoleList { root: HoleId?, spare: HoleId?, newest_block: BlockId?, untouched_slots: u8 }
+pub type HoleList {
+  root: HoleId?,
+  spare: HoleId?,
+  newest_block: BlockId?,
+  untouched_slots: u8,
+  owner: ProofOnly<Owner>,
+}
 
 // An index into a node's children.
 type Side = Int where 0 <= it <= 1
@@ -21,8 +27,8 @@ const before = 0
 const after = 1
 
 // Allocates one block.
-pub fn HoleList.new(edit pool: Pool) -> HoleList {
-  var holes = HoleList { root: none, spare: none, newest_block: none, untouched_slots: 0 }
+pub fn HoleList.new(edit pool: Pool, owner: ProofOnly<Owner>) -> HoleList {
+  var holes = HoleList { root: none, spare: none, newest_block: none, untouched_slots: 0, owner }
   holes.root = holes.add_node(edit pool, HoleNode { start: 0, end: max_datagram_size })
   holes
 }
@@ -33,17 +39,17 @@ pub fn HoleList.is_empty(self) -> Bool { @root is none }
 // a block, if start..end is in the middle of a hole.
 pub fn HoleList.fill_first(edit self, edit pool: Pool, start: Offset, end: Offset) -> Hole? {
   id = try @raise_first_ending_after(edit pool, start)
-  hole = pool.hole(id)
+  hole = pool.hole(id, @owner)
   filled = Hole { start: max(start, Int(hole.start)), end: min(end, Int(hole.end)) }
   if filled.start >= filled.end { return none }
 
   match (hole.start < filled.start, filled.end < hole.end) {
     (false, false) => @remove_root(edit pool, id)
-    (true, false) => pool.hole(id).end = u32(filled.start)
-    (false, true) => pool.hole(id).start = u32(filled.end)
+    (true, false) => pool.set_hole(id, HoleNode { ..hole, end: u32(filled.start) }, @owner)
+    (false, true) => pool.set_hole(id, HoleNode { ..hole, start: u32(filled.end) }, @owner)
     (true, true) => {
-      pool.hole(id).end = u32(filled.start)
-      pool.hole(id).children[after] = none
+      pool.set_hole(id, HoleNode { ..hole, end: u32(filled.start) }, @owner)
+      @link(edit pool, id, after, none)
       children: [HoleId?; 2] = [id, hole.children[after]]
       @root = @add_node(edit pool, HoleNode { start: u32(filled.end), end: hole.end, children })
     }
@@ -58,11 +64,11 @@ pub fn HoleList.list(self, pool: Pool) -> List<Hole> {
   loop {
     while next is some(id) {
       ancestors.push(id)
-      next = pool.hole(id).children[before]
+      next = pool.hole(id, @owner).children[before]
     }
 
     id = ancestors.pop() else return holes
-    node = pool.hole(id)
+    node = pool.hole(id, @owner)
     holes.push(Hole { start: node.start, end: node.end })
     next = node.children[after]
   }
@@ -71,26 +77,26 @@ pub fn HoleList.list(self, pool: Pool) -> List<Hole> {
 pub fn HoleList.free(self, edit pool: Pool) {
   var next = @newest_block
   while next is some(block) {
-    next = pool.hole_block(block).older
-    pool.free(block)
+    next = pool.older_holes(block, @owner)
+    pool.free(block, @owner)
   }
 }
 
 fn HoleList.add_node(edit self, edit pool: Pool, node: HoleNode) -> HoleId {
   id = @take_slot(edit pool)
-  pool.hole(id) = node
+  pool.set_hole(id, node, @owner)
   id
 }
 
 fn HoleList.take_slot(edit self, edit pool: Pool) -> HoleId {
   if @spare is some(id) {
-    @spare = pool.hole(id).children[after]
+    @spare = pool.hole(id, @owner).children[after]
     return id
   }
 
   if @untouched_slots == 0 {
     empty = HoleBlock { slots: [HoleNode {}; holes_per_block], older: @newest_block }
-    @newest_block = pool.allocate(:holes(empty))
+    @newest_block = pool.allocate(:holes(empty), @owner)
     @untouched_slots = holes_per_block
   }
 
@@ -99,28 +105,29 @@ fn HoleList.take_slot(edit self, edit pool: Pool) -> HoleId {
 }
 
 fn HoleList.remove_root(edit self, edit pool: Pool, id: HoleId) {
-  removed = pool.hole(id)
+  removed = pool.hole(id, @owner)
   if removed.children[before] is some(earlier) {
-    previous = splay(edit pool, earlier, removed.start)
-    pool.hole(previous).children[after] = removed.children[after]
+    previous = @splay(edit pool, earlier, removed.start)
+    @link(edit pool, previous, after, removed.children[after])
     @root = previous
   } else {
     @root = removed.children[after]
   }
 
-  pool.hole(id).children[after] = @spare
+  @link(edit pool, id, after, @spare)
   @spare = id
 }
 
 // Finds the hole that has this offset, or else the next one, and makes it the root.
 fn HoleList.raise_first_ending_after(edit self, edit pool: Pool, offset: Offset) -> HoleId? {
-  nearest = splay(edit pool, try @root, offset)
+  nearest = @splay(edit pool, try @root, offset)
   @root = nearest
-  if offset < pool.hole(nearest).end { return nearest }
+  if offset < pool.hole(nearest, @owner).end { return nearest }
 
-  later = try pool.hole(nearest).children[after].take()
-  next = splay(edit pool, later, offset)
-  pool.hole(next).children[before] = nearest
+  later = try pool.hole(nearest, @owner).children[after]
+  @link(edit pool, nearest, after, none)
+  next = @splay(edit pool, later, offset)
+  @link(edit pool, next, before, nearest)
   @root = next
   next
 }
@@ -132,26 +139,22 @@ fn side_of(hole: HoleNode, offset: Int) -> Side? {
 
 // Rearranges a tree so that its root is the hole that has this offset, or else one of the two that
 // are next to it, and returns that root. This is Sleator and Tarjan's top-down splay.
-fn splay(edit pool: Pool, root: HoleId, offset: Int) -> HoleId {
+fn HoleList.splay(self, edit pool: Pool, root: HoleId, offset: Int) -> HoleId {
   // The nodes that are passed on the way down gather in a tree on each side of the offset. A tree's
   // tip is its node that's nearest to the offset.
   var trees: [HoleId?; 2] = [none; 2], tips: [HoleId?; 2] = [none; 2]
   var top = root
-  while side_of(pool.hole(top), offset) is some(ahead) {
+  while side_of(pool.hole(top, @owner), offset) is some(ahead) {
     behind = 1 - ahead
-    var child = pool.hole(top).children[ahead] else break
-    if side_of(pool.hole(child), offset) == ahead {
-      pool.hole(top).children[ahead] = pool.hole(child).children[behind]
-      pool.hole(child).children[behind] = top
+    var child = pool.hole(top, @owner).children[ahead] else break
+    if side_of(pool.hole(child, @owner), offset) == ahead {
+      @link(edit pool, top, ahead, pool.hole(child, @owner).children[behind])
+      @link(edit pool, child, behind, top)
       top = child
-      child = pool.hole(top).children[ahead] else break
+      child = pool.hole(top, @owner).children[ahead] else break
     }
 
-    if tips[behind] is some(tip) {
-      pool.hole(tip).children[ahead] = top
-    } else {
-      trees[behind] = top
-    }
+    if tips[behind] is some(tip) { @link(edit pool, tip, ahead, top) } else { trees[behind] = top }
 
     tips[behind] = top
     top = child
@@ -159,9 +162,15 @@ fn splay(edit pool: Pool, root: HoleId, offset: Int) -> HoleId {
 
   for side in [before, after] {
     tip = tips[side] else continue
-    pool.hole(tip).children[1 - side] = pool.hole(top).children[side]
-    pool.hole(top).children[side] = trees[side]
+    @link(edit pool, tip, 1 - side, pool.hole(top, @owner).children[side])
+    @link(edit pool, top, side, trees[side])
   }
 
   top
+}
+
+inline fn HoleList.link(self, edit pool: Pool, id: HoleId, side: Side, child: HoleId?) {
+  var node = pool.hole(id, @owner)
+  node.children[side] = child
+  pool.set_hole(id, node, @owner)
 }

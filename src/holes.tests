@@ -1,10 +1,15 @@
 import random
+import ./fragments { DatagramId }
+
+fn new_holes(edit pool: Pool) -> HoleList {
+  HoleList.new(edit pool, proof_only(:holes(DatagramId { sender: 1, number: 1 })))
+}
 
 fn hole(start: Offset, end: Offset = max_datagram_size) -> Hole { Hole { start, end } }
 
 test "a hole is split, trimmed at each end, and removed" {
   var pool = Pool.new(1)
-  var holes = HoleList.new(edit pool)
+  var holes = new_holes(edit pool)
   expect holes.fill_first(edit pool, 10, 20) == hole(10, 20)
   expect holes.list(pool) == [hole(0, 10), hole(20)]
   expect holes.fill_first(edit pool, 10, 20) is none
@@ -29,7 +34,7 @@ fn holes_in(present: [Bool]) -> List<Hole> {
 
 test "the holes match a flag for each byte, and their slots are reused" (seed: u32) {
   var rng = random.new(seed), pool = Pool.new(20), present = [false; 500], most_holes = 1
-  var holes = HoleList.new(edit pool)
+  var holes = new_holes(edit pool)
   for _ in 0..300 {
     start = rng.below(460)
     end = start + rng.below(if rng.chance(0.05) { 40 } else { 4 })

@@ -4,7 +4,7 @@ import ./assembly { Assembly }
 import ./directory { Directory, Hash }
 import ./fragments { DatagramId }
 import ./pool { BlockId, Pool }
-import ./queues { Links, Queue }
+import ./queues { Queue }
 
 // Counts the sweeps that there have been.
 pub type Period = distinct Int
@@ -18,8 +18,6 @@ pub data Partial {
   assembly: Assembly?,
   opened_in: Period,
   blocks: Size = 0,
-  in_pool: Links = Links.new(),
-  in_account: Links = Links.new(),
 }
 
 // A sender has an account for as long as it has a partial datagram. `blocks` counts this record and
@@ -29,7 +27,6 @@ pub data Account {
   hash: Hash,
   blocks: Size = 0,
   partials: Queue = Queue.new(:own_partials),
-  in_over_share: Links = Links.new(),
 }
 
 // The datagram to abandon next.
@@ -52,12 +49,18 @@ pub fn Ledger.new(pool_size: u32, share: Size, secret: [u8; 16]) -> Ledger {
 pub fn Ledger.find(self, pool: Pool, id: DatagramId) -> BlockId? {
   claim never allocates
 
-  @directory.find(@hash(id), block => pool.block(block) is :partial(partial) and partial.id == id)
+  @directory.find(
+    @hash(id),
+    block => pool.block(block) is :partial(found) and found.partial.id == id,
+  )
 }
 
 pub fn Ledger.find_account(self, pool: Pool, sender: u32) -> BlockId? {
   hash = @directory.hash(sender)
-  @directory.find(hash, block => pool.block(block) is :account(found) and found.sender == sender)
+  @directory.find(
+    hash,
+    block => pool.block(block) is :account(found) and found.account.sender == sender,
+  )
 }
 
 // Starts a partial datagram, charges it for the blocks that this takes, and returns its record.
@@ -67,14 +70,14 @@ pub fn Ledger.open(edit self, edit pool: Pool, id: DatagramId) -> BlockId {
   account = @find_account(pool, id.sender) else @open_account(edit pool, id.sender)
   used_before = pool.used
   hash = @hash(id)
-  assembly = Assembly.new(edit pool)
-  record = pool.allocate(:partial(Partial { id, hash, account, assembly, opened_in: @period }))
+  assembly = Assembly.new(edit pool, proof_only(id))
+  record = pool.add_partial(Partial { id, hash, account, assembly, opened_in: @period })
   @directory.add(hash, record)
   @partials.push(edit pool, record)
 
   var own = pool.account(account).partials
   own.push(edit pool, record)
-  pool.account(account).partials = own
+  pool.set_account(account, Account { ..pool.account(account), partials: own })
   @charge(edit pool, record, pool.used - used_before)
   record
 }
@@ -91,8 +94,8 @@ pub fn Ledger.close(edit self, edit pool: Pool, record: BlockId) {
 
   var own = pool.account(partial.account).partials
   own.remove(edit pool, record)
-  pool.account(partial.account).partials = own
-  pool.free(record)
+  pool.set_account(partial.account, Account { ..pool.account(partial.account), partials: own })
+  pool.free_record(record)
   if own.first is none { @close_account(edit pool, partial.account) }
 }
 
@@ -100,7 +103,8 @@ pub fn Ledger.close(edit self, edit pool: Pool, record: BlockId) {
 pub fn Ledger.bury(edit self, edit pool: Pool, record: BlockId) {
   claim never allocates
 
-  assembly = pool.partial(record).assembly.take() else panic("a datagram is only buried once")
+  assembly = pool.partial(record).assembly else panic("a datagram is only buried once")
+  pool.set_partial(record, Partial { ..pool.partial(record), assembly: none })
   assembly.free(edit pool)
   @charge(edit pool, record, 1 - pool.partial(record).blocks)
 }
@@ -109,8 +113,9 @@ pub fn Ledger.bury(edit self, edit pool: Pool, record: BlockId) {
 pub fn Ledger.charge(edit self, edit pool: Pool, record: BlockId, blocks: Int) {
   claim never allocates
 
-  pool.partial(record).blocks += blocks
-  @charge_account(edit pool, pool.partial(record).account, blocks)
+  partial = pool.partial(record)
+  pool.set_partial(record, Partial { ..partial, blocks: partial.blocks + blocks })
+  @charge_account(edit pool, partial.account, blocks)
 }
 
 // Chooses the datagram to abandon when the one in `growing` needs room. Senders that are over their
@@ -142,7 +147,7 @@ fn Ledger.hash(self, id: DatagramId) -> Hash {
 
 fn Ledger.open_account(edit self, edit pool: Pool, sender: u32) -> BlockId {
   hash = @directory.hash(sender)
-  account = pool.allocate(:account(Account { sender, hash }))
+  account = pool.add_account(Account { sender, hash })
   @directory.add(hash, account)
   @charge_account(edit pool, account, 1)
   account
@@ -151,14 +156,14 @@ fn Ledger.open_account(edit self, edit pool: Pool, sender: u32) -> BlockId {
 fn Ledger.close_account(edit self, edit pool: Pool, account: BlockId) {
   @charge_account(edit pool, account, -1)
   @directory.remove(pool.account(account).hash, account)
-  pool.free(account)
+  pool.free_record(account)
 }
 
 // Every charge goes through here, so `over_share` has exactly the accounts that are over.
 fn Ledger.charge_account(edit self, edit pool: Pool, account: BlockId, blocks: Int) {
   before = pool.account(account).blocks
   after = before + blocks
-  pool.account(account).blocks = after
+  pool.set_account(account, Account { ..pool.account(account), blocks: after })
   @blocks += blocks
   if before <= @share < after { @over_share.push(edit pool, account) }
   if after <= @share < before { @over_share.remove(edit pool, account) }

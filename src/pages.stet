@@ -1,13 +1,13 @@
 // The bytes of one partial datagram. They're kept in pages under a tree of index blocks, like a
 // processor's page table, so a fragment at a far offset takes no memory for the gap before it.
 import ./fragments { Offset, max_datagram_size }
-import ./pool { BlockId, Pool, block_size, index_bits, index_size }
+import ./pool { BlockId, Owner, Pool, block_size, index_bits, index_size }
 
 // Pages are at level 0, and the root is at level `height`. The blocks of a level are numbered from
 // the start of the datagram, whether or not they exist.
-pub type Pages { root: BlockId?, height: u8 }
+pub type Pages { root: BlockId?, height: u8, owner: ProofOnly<Owner> }
 
-pub fn Pages.new() -> Pages { Pages { root: none, height: 0 } }
+pub fn Pages.new(owner: ProofOnly<Owner>) -> Pages { Pages { root: none, height: 0, owner } }
 
 // Returns how many blocks `write` would allocate for the bytes in start..end.
 pub fn Pages.blocks_needed(self, pool: Pool, start: Offset, end: Offset) -> Size {
@@ -37,8 +37,8 @@ pub fn Pages.write(edit self, edit pool: Pool, start: Offset, bytes: [u8]) {
   while at < end {
     within = at % block_size
     size = min(block_size - within, end - at)
-    page = find_or_add_page(edit pool, root, @height, at / block_size)
-    pool.page(page)[within..within + size].copy_from(bytes[at - start..at - start + size])
+    page = @find_or_add_page(edit pool, root, at / block_size)
+    pool.write_page(page, within, bytes[at - start..at - start + size], @owner)
     at += size
   }
 }
@@ -50,13 +50,13 @@ pub fn Pages.read(self, pool: Pool, start: Offset, end: Offset, visit: fn(Offset
     within = at % block_size
     size = min(block_size - within, end - at)
     page = @find(pool, 0, at / block_size) else panic("only written bytes are read")
-    visit(at, pool.page(page)[within..within + size])
+    visit(at, pool.page(page, @owner)[within..within + size])
     at += size
   }
 }
 
 pub fn Pages.free(self, edit pool: Pool) {
-  if @root is some(root) { free_tree(edit pool, root, @height) }
+  if @root is some(root) { @free_tree(edit pool, root, @height) }
 }
 
 // The height of the lowest tree that reaches a page.
@@ -72,7 +72,7 @@ fn Pages.find(self, pool: Pool, level: Int, number: Int) -> BlockId? {
   if depth < 0 or number >> (depth * index_bits) > 0 { return none }
   var block = try @root
   for levels_above in reverse 1..depth + 1 {
-    block = try pool.index(block)[entry_for(number, levels_above)]
+    block = try pool.entry(block, entry_for(number, levels_above), @owner)
   }
 
   block
@@ -82,13 +82,13 @@ fn Pages.find(self, pool: Pool, level: Int, number: Int) -> BlockId? {
 fn Pages.grow(edit self, edit pool: Pool, height: Int) -> BlockId {
   var root = @root else {
     @height = u8(height)
-    allocate_empty(edit pool, height)
+    @allocate_empty(edit pool, height)
   }
 
   while @height < height {
     @height += 1
-    above = allocate_empty(edit pool, @height)
-    pool.index(above)[0] = root
+    above = @allocate_empty(edit pool, @height)
+    pool.set_entry(above, 0, root, @owner)
     root = above
   }
 
@@ -96,13 +96,13 @@ fn Pages.grow(edit self, edit pool: Pool, height: Int) -> BlockId {
   root
 }
 
-fn find_or_add_page(edit pool: Pool, root: BlockId, height: Int, number: Int) -> BlockId {
+fn Pages.find_or_add_page(self, edit pool: Pool, root: BlockId, number: Int) -> BlockId {
   var block = root
-  for level in reverse 1..height + 1 {
+  for level in reverse 1..Int(@height) + 1 {
     entry = entry_for(number, level)
-    block = pool.index(block)[entry] else {
-      added = allocate_empty(edit pool, level - 1)
-      pool.index(block)[entry] = added
+    block = pool.entry(block, entry, @owner) else {
+      added = @allocate_empty(edit pool, level - 1)
+      pool.set_entry(block, entry, added, @owner)
       added
     }
   }
@@ -110,20 +110,20 @@ fn find_or_add_page(edit pool: Pool, root: BlockId, height: Int, number: Int) ->
   block
 }
 
-fn allocate_empty(edit pool: Pool, level: Int) -> BlockId {
-  if level == 0 { return pool.allocate(:page([0; block_size])) }
-  pool.allocate(:index([none; index_size]))
+fn Pages.allocate_empty(self, edit pool: Pool, level: Int) -> BlockId {
+  if level == 0 { return pool.allocate(:page([0; block_size]), @owner) }
+  pool.allocate(:index([none; index_size]), @owner)
 }
 
-fn free_tree(edit pool: Pool, block: BlockId, level: u8) {
+fn Pages.free_tree(self, edit pool: Pool, block: BlockId, level: u8) {
   claim terminates
 
   if level > 0 {
     for entry in 0..index_size {
       // allow(deep-input): Five levels of indexes reach the largest offset.
-      if pool.index(block)[entry] is some(child) { free_tree(edit pool, child, level - 1) }
+      if pool.entry(block, entry, @owner) is some(child) { @free_tree(edit pool, child, level - 1) }
     }
   }
 
-  pool.free(block)
+  pool.free(block, @owner)
 }

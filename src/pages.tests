@@ -1,4 +1,8 @@
-import ./fragments { max_datagram_size }
+import ./fragments { DatagramId, max_datagram_size }
+
+fn new_pages() -> Pages {
+  Pages.new(proof_only(:pages(DatagramId { sender: 1, number: 1 })))
+}
 
 fn Pages.bytes(self, pool: Pool, start: Offset, end: Offset) -> List<u8> {
   var bytes = List<u8>()
@@ -7,7 +11,7 @@ fn Pages.bytes(self, pool: Pool, start: Offset, end: Offset) -> List<u8> {
 }
 
 test "a byte at the farthest offset takes one page and five index blocks" {
-  var pool = Pool.new(6), pages = Pages.new()
+  var pool = Pool.new(6), pages = new_pages()
   pages.write(edit pool, max_datagram_size - 1, "z")
   expect pool.used == 6
   expect pages.bytes(pool, max_datagram_size - 1, max_datagram_size) == "z"
@@ -20,7 +24,7 @@ data Write { edge: u8, shift: i8, size: u8 }
 type Writes = List<Write> where it.size <= 20
 
 test "writes read back, take the blocks that were forecast, and are all freed" (writes: Writes) {
-  var pool = Pool.new(200), pages = Pages.new(), model = Map<Int, u8>()
+  var pool = Pool.new(200), pages = new_pages(), model = Map<Int, u8>()
   for step, write in writes {
     start = edges[Int(write.edge) % edges.size] + write.shift
     bytes = List.filled_by(Int(write.size) * 3, i => u8((i + step) % 251))

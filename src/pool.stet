@@ -2,8 +2,17 @@
 // be put to any use. So there's only one resource to run out of, and freed memory always fits the
 // next need.
 //
-// Using a block as the wrong kind, or while it's free, is a bug that panics.
+// Proofs see the pool as separate maps: of records, of each kind of link, and of each owner's
+// blocks. Each write changes just one of those, so other modules needn't show that their blocks
+// don't overlap. They only have to prove that a block which they use is in the right map.
+
+must not panic
+
+part proofs/pool
+
+import ./fragments { DatagramId }
 import ./ledger { Account, Partial }
+import ./queues { Kind, Links }
 
 // No kind of block is larger than a page of this many bytes.
 pub const block_size = 256
@@ -12,6 +21,9 @@ pub const index_bits = 5
 pub const index_size = 1 << index_bits
 pub const holes_per_block = 13
 
+// This keeps a HoleId within 32 bits.
+pub const max_blocks = 0xffff_ffff / holes_per_block
+
 pub type BlockId = distinct u32
 
 pub type Block =
@@ -19,8 +31,11 @@ pub type Block =
   | page([u8; block_size])
   | index([BlockId?; index_size])
   | holes(HoleBlock)
-  | partial(Partial)
-  | account(Account)
+  | partial(PartialBlock)
+  | account(AccountBlock)
+
+pub data PartialBlock { partial: Partial, in_pool: Links = Links {}, in_account: Links = Links {} }
+pub data AccountBlock { account: Account, in_over_share: Links = Links {} }
 
 // A block's number and a slot in it, as `block * holes_per_block + slot`.
 pub type HoleId = distinct u32
@@ -31,60 +46,410 @@ pub data HoleNode { start: u32 = 0, end: u32 = 0, children: [HoleId?; 2] = [none
 // Slots for one datagram's holes. `older` is the block that it filled before this one.
 pub data HoleBlock { slots: [HoleNode; holes_per_block], older: BlockId? }
 
+// Whose a page, an index or a block of holes is. Only proofs keep track of this.
+pub type Owner = holes(DatagramId) | pages(DatagramId)
+
+// The blocks of one owner.
+pub type Holding = SpecMap<BlockId, Block>
+
 // Each free block names the next, and the last one to be freed is the first to be used again, while
 // it's still in the processor's cache.
-pub type Pool { blocks: List<Block>, first_free: BlockId?, pub readonly used: Size }
+pub type Pool {
+  blocks: List<Block>,
+  first_free: BlockId?,
+  pub readonly used: Size = 0,
+  free_stack: ProofOnly<List<BlockId>>,
+  owners: ProofOnly<SpecMap<BlockId, Owner>> = proof_only(SpecMap()),
+  pub readonly holdings: ProofOnly<SpecMap<Owner, Holding>> = proof_only(SpecMap()),
+  pub readonly partials: ProofOnly<SpecMap<BlockId, Partial>> = proof_only(SpecMap()),
+  pub readonly accounts: ProofOnly<SpecMap<BlockId, Account>> = proof_only(SpecMap()),
+  pub readonly all_links: ProofOnly<SpecMap<Kind, SpecMap<BlockId, Links>>> = proof_only(SpecMap()),
+}
+  // `used` is the true count, and every other block can be allocated.
+  claim @blocks.size <= max_blocks and @used + @free_stack.size == @blocks.size
+  claim counts_used(@blocks, @used)
+  claim is_free_list(@blocks, @first_free, @free_stack)
+  // The maps say what's really in the blocks.
+  claim shows_holdings(@blocks, @owners, @holdings)
+  claim shows_records(@blocks, @partials, @accounts)
+  claim shows_links(@blocks, @all_links)
 
-pub fn Pool.new(size: u32) -> Pool {
-  var pool = Pool { blocks: List.filled(size, Block.free(none)), first_free: none, used: 0 }
-  for number in reverse 0..size {
-    pool.blocks[number] = :free(pool.first_free)
-    pool.first_free = BlockId(number)
-  }
+pub spec fn Pool.size(self) -> Int { @blocks.size }
 
-  pool
+pub spec fn Pool.holding(self, owner: Owner) -> Holding { holding_in(@holdings, owner) }
+
+// The links of the records that are in a queue of this kind.
+pub spec fn Pool.links_of(self, kind: Kind) -> SpecMap<BlockId, Links> {
+  links_in(@all_links, kind)
 }
 
-pub inline fn Pool.allocate(edit self, block: Block) -> BlockId {
+pub spec fn Pool.has_same_records(self, before: Pool) -> Bool {
+  @size() == before.size()
+    and identical(@partials, before.partials)
+    and identical(@accounts, before.accounts)
+}
+
+pub spec fn Pool.changed_only(self, before: Pool, owner: Owner) -> Bool {
+  @has_same_records(before) and identical(@all_links, before.all_links) and every other: Owner {
+    other == owner or identical(@holding(other), before.holding(other))
+  }
+}
+
+pub spec fn Pool.relinked_only(self, before: Pool, kind: Kind) -> Bool {
+  @has_same_records(before)
+    and @used == before.used
+    and identical(@holdings, before.holdings)
+    and every other: Kind {
+      other == kind or identical(@links_of(other), before.links_of(other))
+    }
+}
+
+pub fn Pool.new(size: u32) -> Pool {
+  proved require size <= max_blocks
+  claim result.size() == size and result.used == 0
+  claim result.partials.is_empty() and result.accounts.is_empty()
+  claim every kind: Kind { result.links_of(kind).is_empty() }
+
+  var blocks = List.filled(size, Block.free(none))
+  for number in 1..size {
+    invariant blocks.size == size
+    invariant every i in 0..size {
+      blocks[i] is :free(next) and next == if i < number - 1 { BlockId.of(i + 1) } else { none }
+    }
+
+    blocks[number - 1] = :free(BlockId(number))
+  }
+
+  Pool {
+    blocks,
+    first_free: if size > 0 { BlockId(0) } else { none },
+    free_stack: proof_only(range_list(0, size).map(i => BlockId.wrap(size - 1 - i))),
+  }
+}
+
+// Allocates a page, an index or a block of holes.
+pub inline fn Pool.allocate(edit self, block: Block, owner: ProofOnly<Owner>) -> BlockId {
+  proved require @used < @size() and is_storage(block)
+  claim @used == old @used + 1 and @changed_only(old self, owner)
+  claim u32(result) < max_blocks and not (old self).holding(owner).has(result)
+  claim identical(@holding(owner), (old self).holding(owner).with_entry(result, block))
+
+  id = @place(block)
+  @owners = proof_only(@owners.with_entry(id, owner))
+  @holdings = proof_only(with_block(@holdings, owner, id, block))
+  id
+}
+
+pub inline fn Pool.add_partial(edit self, partial: Partial) -> BlockId {
+  proved require @used < @size()
+  claim @used == old @used + 1 and @size() == (old self).size() and u32(result) < @size()
+  claim not (old @partials).has(result) and not @accounts.has(result)
+  claim identical(@partials, (old @partials).with_entry(result, partial))
+  claim identical(@accounts, old @accounts) and identical(@all_links, old @all_links)
+  claim identical(@holdings, old @holdings)
+
+  id = @place(:partial(PartialBlock { partial }))
+  @partials = proof_only(@partials.with_entry(id, partial))
+  id
+}
+
+pub inline fn Pool.add_account(edit self, account: Account) -> BlockId {
+  proved require @used < @size()
+  claim @used == old @used + 1 and @size() == (old self).size() and u32(result) < @size()
+  claim not (old @accounts).has(result) and not @partials.has(result)
+  claim identical(@accounts, (old @accounts).with_entry(result, account))
+  claim identical(@partials, old @partials) and identical(@all_links, old @all_links)
+  claim identical(@holdings, old @holdings)
+
+  id = @place(:account(AccountBlock { account }))
+  @accounts = proof_only(@accounts.with_entry(id, account))
+  id
+}
+
+pub fn Pool.free(edit self, id: BlockId, owner: ProofOnly<Owner>) {
+  proved require @holding(owner).has(id)
+  claim @used == old @used - 1 and @changed_only(old self, owner)
+  claim identical(@holding(owner), (old self).holding(owner).without(id))
+
+  @holdings = proof_only(@holdings.with_entry(owner, @holding(owner).without(id)))
+  @release(id)
+}
+
+// Frees a datagram's record or an account, once it has left its queues.
+pub fn Pool.free_record(edit self, id: BlockId) {
+  proved require @partials.has(id) or @accounts.has(id)
+  proved require every kind: Kind { not @links_of(kind).has(id) }
+  claim @used == old @used - 1 and @size() == (old self).size()
+  claim identical(
+    @partials,
+    if (old @partials).has(id) { (old @partials).without(id) } else { old @partials },
+  )
+  claim identical(
+    @accounts,
+    if (old @partials).has(id) { old @accounts } else { (old @accounts).without(id) },
+  )
+  claim identical(@all_links, old @all_links) and identical(@holdings, old @holdings)
+
+  (@partials, @accounts) = (
+    proof_only(if @partials.has(id) { @partials.without(id) } else { @partials }),
+    proof_only(if @partials.has(id) { @accounts } else { @accounts.without(id) }),
+  )
+  @release(id)
+}
+
+inline fn Pool.place(edit self, block: Block) -> BlockId {
+  proved require @used < @size() and block is not :free(_)
+  claim u32(result) < @size() and (old @blocks)[u32(result)] is :free(_)
+  claim identical(self, Pool {
+    ..old self,
+    blocks: @blocks,
+    first_free: @first_free,
+    used: @used,
+    free_stack: @free_stack,
+  })
+
+  claim identical(@blocks, (old @blocks).with_item_at(u32(result), block))
+    and @used == old @used + 1
+
   id = @first_free else panic("room is made before a block is allocated")
   :free(next) = @blocks[u32(id)] else panic("the free list has only free blocks")
   @first_free = next
   @blocks[u32(id)] = block
   @used += 1
+  @free_stack = proof_only(@free_stack[..@free_stack.size - 1])
   id
 }
 
-pub fn Pool.free(edit self, id: BlockId) {
+fn Pool.release(edit self, id: BlockId) {
+  proved require u32(id) < @size() and @blocks[u32(id)] is not :free(_)
+  proved require not @partials.has(id) and not @accounts.has(id)
+  proved require every kind: Kind { not @links_of(kind).has(id) }
+  proved require every owner: Owner { not @holding(owner).has(id) }
+
   if @blocks[u32(id)] is :free(_) { panic("a block is only freed once") }
   @blocks[u32(id)] = :free(@first_free)
   @first_free = id
   @used -= 1
+  @free_stack = proof_only(@free_stack + [id])
 }
 
-pub fn Pool.block(self, id: BlockId) -> read Block { @blocks[u32(id)] }
+pub fn Pool.block(self, id: BlockId) -> read Block {
+  proved require @partials.has(id) or @accounts.has(id)
+  claim if result is :partial(found) {
+    identical(@partials.get(id), some(found.partial))
+  } else {
+    not @partials.has(id)
+  }
 
-pub fn Pool.partial(self, id: BlockId) -> edit Partial {
+  claim if result is :account(found) {
+    identical(@accounts.get(id), some(found.account))
+  } else {
+    not @accounts.has(id)
+  }
+
+  @blocks[u32(id)]
+}
+
+pub inline fn Pool.partial(self, id: BlockId) -> read Partial {
+  proved require @partials.has(id)
+  claim identical(result, @partials[id])
+
+  @partial_block(id).partial
+}
+
+pub inline fn Pool.set_partial(edit self, id: BlockId, partial: Partial) {
+  proved require @partials.has(id)
+  claim identical(@partials, (old @partials).with_entry(id, partial))
+  claim @used == old @used and @size() == (old self).size() and identical(@holdings, old @holdings)
+  claim identical(@accounts, old @accounts) and identical(@all_links, old @all_links)
+
+  @partial_block(id).partial = partial
+  @partials = proof_only(@partials.with_entry(id, partial))
+}
+
+pub inline fn Pool.account(self, id: BlockId) -> read Account {
+  proved require @accounts.has(id)
+  claim identical(result, @accounts[id])
+
+  @account_block(id).account
+}
+
+pub inline fn Pool.set_account(edit self, id: BlockId, account: Account) {
+  proved require @accounts.has(id)
+  claim identical(@accounts, (old @accounts).with_entry(id, account))
+  claim @used == old @used and @size() == (old self).size() and identical(@holdings, old @holdings)
+  claim identical(@partials, old @partials) and identical(@all_links, old @all_links)
+
+  @account_block(id).account = account
+  @accounts = proof_only(@accounts.with_entry(id, account))
+}
+
+pub inline fn Pool.links(self, kind: Kind, id: BlockId) -> Links {
+  proved require @links_of(kind).has(id)
+  claim result == @links_of(kind)[id]
+
+  @link_place(kind, id)
+}
+
+pub inline fn Pool.set_links(edit self, kind: Kind, id: BlockId, links: Links) {
+  proved require @links_of(kind).has(id) or @can_join(kind, id)
+  claim @relinked_only(old self, kind)
+  claim identical(@links_of(kind), (old self).links_of(kind).with_entry(id, links))
+
+  spec linked = @links_of(kind).with_entry(id, links)
+  @link_place(kind, id) = links
+  @all_links = proof_only(@all_links.with_entry(kind, linked))
+}
+
+pub spec fn Pool.can_join(self, kind: Kind, id: BlockId) -> Bool {
+  if kind is :accounts_over_share { @accounts.has(id) } else { @partials.has(id) }
+}
+
+// Tells proofs that a record has left its queue. It does nothing at run time.
+pub inline fn Pool.forget_links(edit self, kind: Kind, id: BlockId) {
+  claim @relinked_only(old self, kind)
+  claim identical(@links_of(kind), (old self).links_of(kind).without(id))
+
+  @all_links = proof_only(@all_links.with_entry(kind, @links_of(kind).without(id)))
+}
+
+pub inline fn Pool.page(self, id: BlockId, owner: ProofOnly<Owner>) -> [u8] {
+  proved require @holding(owner).get(id) is some(:page(_))
+  claim @holding(owner)[id] is :page(page) and result == page
+
+  @page_place(id)
+}
+
+pub inline fn Pool.write_page(
+  edit self,
+  id: BlockId,
+  at: Size,
+  bytes: [u8],
+  owner: ProofOnly<Owner>,
+) {
+  proved require @holding(owner).get(id) is some(:page(_)) and at + bytes.size <= block_size
+  claim @rewrote(old self, owner, id)
+  claim (old self).holding(owner)[id] is :page(was)
+    and @holding(owner)[id] is :page(now)
+    and every i in 0..block_size {
+      now[i] == if at <= i < at + bytes.size { bytes[i - at] } else { was[i] }
+    }
+
+  @page_place(id)[at..at + bytes.size].copy_from(bytes)
+  @holdings = proof_only(with_block(@holdings, owner, id, @blocks[u32(id)]))
+}
+
+pub inline fn Pool.entry(self, id: BlockId, entry: Size, owner: ProofOnly<Owner>) -> BlockId? {
+  proved require @holding(owner).get(id) is some(:index(_)) and entry < index_size
+  claim @holding(owner)[id] is :index(index) and result == index[entry]
+
+  @index_place(id)[entry]
+}
+
+pub inline fn Pool.set_entry(
+  edit self,
+  id: BlockId,
+  entry: Size,
+  child: BlockId,
+  owner: ProofOnly<Owner>,
+) {
+  proved require @holding(owner).get(id) is some(:index(_)) and entry < index_size
+  claim @rewrote(old self, owner, id)
+  claim (old self).holding(owner)[id] is :index(was)
+    and @holding(owner)[id] is :index(now)
+    and every i in 0..index_size {
+      now[i] == if i == entry { some(child) } else { was[i] }
+    }
+
+  @index_place(id)[entry] = child
+  @holdings = proof_only(with_block(@holdings, owner, id, @blocks[u32(id)]))
+}
+
+pub inline fn Pool.older_holes(self, id: BlockId, owner: ProofOnly<Owner>) -> BlockId? {
+  proved require @holding(owner).get(id) is some(:holes(_))
+  claim @holding(owner)[id] is :holes(holes) and result == holes.older
+
+  @hole_block(id).older
+}
+
+pub inline fn Pool.hole(self, id: HoleId, owner: ProofOnly<Owner>) -> HoleNode {
+  proved require hole_in(@holding(owner), id) is not none
+  claim result == hole_in(@holding(owner), id)
+
+  @hole_block(block_of(id)).slots[u32(id) % holes_per_block]
+}
+
+pub inline fn Pool.set_hole(edit self, id: HoleId, node: HoleNode, owner: ProofOnly<Owner>) {
+  spec before = (old self).holding(owner)
+
+  proved require hole_in(before, id) is not none
+  claim @used == old @used and @changed_only(old self, owner)
+  claim every other: HoleId {
+    hole_in(@holding(owner), other) == if other == id { some(node) } else { hole_in(before, other) }
+  }
+
+  claim every block: BlockId { older_in(@holding(owner), block) == older_in(before, block) }
+
+  block = block_of(id)
+  @hole_block(block).slots[u32(id) % holes_per_block] = node
+  @holdings = proof_only(with_block(@holdings, owner, block, @blocks[u32(block)]))
+}
+
+pub fn hole_id(block: BlockId, slot: u8) -> HoleId {
+  proved require u32(block) < max_blocks and slot < holes_per_block
+  claim u32(result) == u32(block) * holes_per_block + slot
+
+  HoleId(u32(block) * holes_per_block + slot)
+}
+
+pub fn block_of(id: HoleId) -> BlockId { BlockId(u32(id) / holes_per_block) }
+
+pub spec fn hole_in(holding: Holding, id: HoleId) -> HoleNode? {
+  opaque
+  if holding.get(block_of(id)) is some(:holes(holes)) {
+    holes.slots[u32(id) % holes_per_block]
+  } else {
+    none
+  }
+}
+
+// This is none unless it's a block of holes.
+pub spec fn older_in(holding: Holding, id: BlockId) -> (BlockId?)? {
+  opaque
+  if holding.get(id) is some(:holes(holes)) { some(holes.older) } else { none }
+}
+
+pub spec fn Pool.rewrote(self, before: Pool, owner: Owner, id: BlockId) -> Bool {
+  @used == before.used
+    and @changed_only(before, owner)
+    and @holding(owner).get(id) is some(block)
+    and identical(@holding(owner), before.holding(owner).with_entry(id, block))
+}
+
+fn Pool.partial_block(self, id: BlockId) -> edit PartialBlock {
   if edit @blocks[u32(id)] is :partial(partial) { partial } else { panic("expected a partial") }
 }
 
-pub fn Pool.account(self, id: BlockId) -> edit Account {
+fn Pool.account_block(self, id: BlockId) -> edit AccountBlock {
   if edit @blocks[u32(id)] is :account(account) { account } else { panic("expected an account") }
 }
 
-pub fn Pool.page(self, id: BlockId) -> edit [u8; block_size] {
+fn Pool.link_place(self, kind: Kind, id: BlockId) -> edit Links {
+  match kind {
+    :all_partials => @partial_block(id).in_pool
+    :own_partials => @partial_block(id).in_account
+    :accounts_over_share => @account_block(id).in_over_share
+  }
+}
+
+fn Pool.page_place(self, id: BlockId) -> edit [u8; block_size] {
   if edit @blocks[u32(id)] is :page(page) { page } else { panic("expected a page") }
 }
 
-pub fn Pool.index(self, id: BlockId) -> edit [BlockId?; index_size] {
+fn Pool.index_place(self, id: BlockId) -> edit [BlockId?; index_size] {
   if edit @blocks[u32(id)] is :index(index) { index } else { panic("expected an index") }
 }
 
-pub fn Pool.hole_block(self, id: BlockId) -> edit HoleBlock {
+fn Pool.hole_block(self, id: BlockId) -> edit HoleBlock {
   if edit @blocks[u32(id)] is :holes(holes) { holes } else { panic("expected a block of holes") }
 }
-
-pub fn Pool.hole(self, id: HoleId) -> edit HoleNode {
-  @hole_block(BlockId(u32(id) / holes_per_block)).slots[u32(id) % holes_per_block]
-}
-
-pub fn hole_id(block: BlockId, slot: u8) -> HoleId { HoleId(u32(block) * holes_per_block + slot) }
