@@ -3,7 +3,7 @@
 import ./assembly { Assembly }
 import ./directory { Directory, Hash }
 import ./fragments { DatagramId }
-import ./pool { BlockId, Pool }
+import ./pool { BlockId, Pool, max_blocks }
 import ./queues { Queue }
 
 // Counts the sweeps that there have been.
@@ -43,24 +43,20 @@ pub type Ledger {
 }
 
 pub fn Ledger.new(pool_size: u32, share: Size, secret: [u8; 16]) -> Ledger {
+  proved require 0 < pool_size <= max_blocks
+
   Ledger { share, directory: Directory.new(pool_size, secret) }
 }
 
 pub fn Ledger.find(self, pool: Pool, id: DatagramId) -> BlockId? {
   claim never allocates
 
-  @directory.find(
-    @hash(id),
-    block => pool.block(block) is :partial(found) and found.partial.id == id,
-  )
+  @directory.find(@hash(id), block => pool.is_partial_of(block, id))
 }
 
 pub fn Ledger.find_account(self, pool: Pool, sender: u32) -> BlockId? {
   hash = @directory.hash(sender)
-  @directory.find(
-    hash,
-    block => pool.block(block) is :account(found) and found.account.sender == sender,
-  )
+  @directory.find(hash, block => pool.is_account_of(block, sender))
 }
 
 // Starts a partial datagram, charges it for the blocks that this takes, and returns its record.

@@ -233,21 +233,20 @@ fn Pool.release(edit self, id: BlockId) {
   @free_stack = proof_only(@free_stack + [id])
 }
 
-pub fn Pool.block(self, id: BlockId) -> read Block {
-  proved require @partials.has(id) or @accounts.has(id)
-  claim if result is :partial(found) {
-    identical(@partials.get(id), some(found.partial))
-  } else {
-    not @partials.has(id)
+pub fn Pool.is_partial_of(self, block: BlockId, id: DatagramId) -> Bool {
+  claim if @partials.has(block) or @accounts.has(block) {
+    result == (@partials.get(block)?.id == id)
   }
 
-  claim if result is :account(found) {
-    identical(@accounts.get(id), some(found.account))
-  } else {
-    not @accounts.has(id)
+  @blocks.get(u32(block)) is some(:partial(found)) and found.partial.id == id
+}
+
+pub fn Pool.is_account_of(self, block: BlockId, sender: u32) -> Bool {
+  claim if @partials.has(block) or @accounts.has(block) {
+    result == (@accounts.get(block)?.sender == sender)
   }
 
-  @blocks[u32(id)]
+  @blocks.get(u32(block)) is some(:account(found)) and found.account.sender == sender
 }
 
 pub inline fn Pool.partial(self, id: BlockId) -> read Partial {
