@@ -64,20 +64,11 @@ pub fn Assembly.admit(edit self, edit pool: Pool, fragment: Fragment) -> Verdict
   while at < end {
     filled = @holes.fill_first(edit pool, at, end) else Hole { start: end, end }
     overlap = fragment.payload[at - fragment.offset..filled.start - fragment.offset]
-    if not @has_bytes(pool, at, overlap) { return :conflicting_bytes }
+    if not @pages.has_bytes(pool, at, overlap) { return :conflicting_bytes }
     at = filled.end
   }
 
   if @holes.is_empty() and @length is :exactly(_) { :complete } else { :incomplete }
-}
-
-fn Assembly.has_bytes(self, pool: Pool, start: Offset, bytes: [u8]) -> Bool {
-  var is_same = true
-  @pages.read(pool, start, start + bytes.size, (at, run) => {
-    if run != bytes[at - start..at - start + run.size] { is_same = false }
-  })
-
-  is_same
 }
 
 // Returns how many blocks `store` would allocate.
@@ -102,9 +93,9 @@ pub fn Assembly.finish(self, pool: Pool, fragment: Fragment) -> List<u8> {
   :exactly(size) = @length else panic("a complete datagram has had its last fragment")
   var datagram = List<u8>()
   datagram.reserve(size)
-  @pages.read(pool, 0, fragment.offset, (_, run) => datagram.extend(run))
+  @pages.read(pool, 0, fragment.offset, edit datagram)
   datagram.extend(fragment.payload)
-  @pages.read(pool, fragment.end(), size, (_, run) => datagram.extend(run))
+  @pages.read(pool, fragment.end(), size, edit datagram)
   datagram
 }
 

@@ -6,7 +6,7 @@ fn new_pages() -> Pages {
 
 fn Pages.bytes(self, pool: Pool, start: Offset, end: Offset) -> List<u8> {
   var bytes = List<u8>()
-  @read(pool, start, end, (_, run) => bytes.extend(run))
+  @read(pool, start, end, edit bytes)
   bytes
 }
 
