@@ -48,6 +48,9 @@ pub spec fn Pages.cost(self, start: Offset, end: Offset) -> Int {
   if start >= end { 0 } else { lacking(@tree, @goal(start, end)) }
 }
 
+// The pages for this many bytes, and the indexes above them, wherever the bytes begin.
+pub spec fn most_blocks_for(size: Int) -> Int { (size + size / 16) / block_size + 20 }
+
 pub fn Pages.new(owner: ProofOnly<Owner>) -> Pages {
   claim result.owner == owner and result.block_count() == 0
   claim every holding: Holding { result.is_valid(holding) }
@@ -58,10 +61,11 @@ pub fn Pages.new(owner: ProofOnly<Owner>) -> Pages {
 // Returns how many blocks `write` would allocate for the bytes in start..end.
 pub fn Pages.blocks_needed(self, pool: Pool, start: Offset, end: Offset) -> Size {
   proved require @is_valid(pool.holding(@owner)) and start <= end
-  claim result == @cost(start, end) and result <= 1 << 32
+  claim result == @cost(start, end) and result <= most_blocks_for(end - start)
 
   if start == end { return 0 }
   spec goal = @goal(start, end)
+  proof lacks_few(@tree, goal)
   var first = start / block_size, last = (end - 1) / block_size, needed = 0
   for level in 0..max(Int(@height), height_for(last)) + 1 {
     invariant first == ancestor(goal.first, level) and last == ancestor(goal.last, level)

@@ -95,6 +95,13 @@ pub spec fn Pool.changed_only(self, before: Pool, owner: Owner) -> Bool {
   }
 }
 
+// No other datagram's holes or pages have changed.
+pub spec fn Pool.keeps_all_but(self, before: Pool, id: DatagramId) -> Bool {
+  every owner: Owner {
+    owner == :holes(id) or owner == :pages(id) or identical(@holding(owner), before.holding(owner))
+  }
+}
+
 pub spec fn Pool.relinked_only(self, before: Pool, kind: Kind) -> Bool {
   @has_same_records(before)
     and @used == before.used

@@ -116,7 +116,7 @@ spec fn Goal.wants(self, place: Place) -> Bool {
 
 spec fn absent(tree: Tree, level: Int, from: Int, to: Int) -> Int {
   decreases to - from
-  claim result >= 0
+  claim 0 <= result <= max(to - from, 0)
 
   if to <= from { return 0 }
   absent(tree, level, from, to - 1) + if tree.has((level, to - 1)) { 0 } else { 1 }
@@ -327,4 +327,26 @@ proof fn nothing_lacking(tree: Tree, root: BlockId?, goal: Goal) {
   claim lacking(tree, goal) == 0
 
   level_is_whole(tree, root, goal, goal.top)
+}
+
+proof fn lacks_few(tree: Tree, goal: Goal) {
+  require goal.is_valid()
+  claim lacking(tree, goal) <= goal.last - goal.first + (goal.last - goal.first) / 30 + 17
+
+  spec spread = goal.last - goal.first
+  prove every level in 0..max_height + 1 {
+    0
+      <= ancestor(goal.last, level) - ancestor(goal.first, level)
+      <= ancestor(spread, level) + min(level, 1)
+  } by {
+    cases level
+  }
+
+  prove lacking_below(tree, goal, 1) <= spread + 1
+  prove lacking_below(tree, goal, 2) <= spread + spread / 32 + 4
+  prove lacking_below(tree, goal, 3) <= spread + spread / 32 + spread / 1024 + 7
+  prove lacking_below(tree, goal, 4) <= spread + spread / 32 + spread / 1024 + spread / 32768 + 10
+  prove lacking_below(tree, goal, 5) <= spread + spread / 30 + 14
+  prove lacking_below(tree, goal, 6) <= spread + spread / 30 + 17
+  cases goal.top
 }
