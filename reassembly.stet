@@ -6,7 +6,7 @@ pub module
 import ./src/assembly { Assembly }
 import ./src/fragments
 import ./src/holes
-import ./src/ledger { Ledger, Partial }
+import ./src/ledger { Ledger }
 import ./src/pool { BlockId, Pool, block_size }
 
 pub const header_size = fragments.header_size
@@ -61,8 +61,9 @@ pub fn Reassembler.new(pool_size: PoolSize, share: Size, secret: [u8]) -> Reasse
   key.copy_from(secret)
   capacity = pool_size / block_size
   blocks = u32(capacity + spare_blocks)
-  ledger = Ledger.new(blocks, share / block_size, key)
-  Reassembler { pool: Pool.new(blocks), ledger, capacity }
+  pool = Pool.new(blocks)
+  ledger = Ledger.new(blocks, share / block_size, key, proof_only(pool))
+  Reassembler { pool, ledger, capacity }
 }
 
 // Takes in a fragment, and returns its datagram if that's now complete. It calls `report` for each
@@ -76,8 +77,7 @@ pub fn Reassembler.receive(edit self, fragment: Fragment, report: fn(Abandoned))
   var assembly = @pool.partial(record).assembly else return :discarded
   used_before = @pool.used
   verdict = assembly.admit(edit @pool, fragment)
-  @pool.set_partial(record, Partial { ..@pool.partial(record), assembly })
-  @ledger.charge(edit @pool, record, @pool.used - used_before)
+  @ledger.update(edit @pool, record, assembly, @pool.used - used_before)
 
   match verdict {
     :incomplete => @hold(record, assembly, fragment, report)
@@ -96,7 +96,7 @@ pub fn Reassembler.receive(edit self, fragment: Fragment, report: fn(Abandoned))
 // datagram from being joined to a new one, once its sender has come round to the same number.
 pub fn Reassembler.sweep(edit self, report: fn(Abandoned)) {
   while @ledger.first_stale(@pool) is some(record) { @abandon(record, :timed_out, report) }
-  @ledger.begin_period()
+  @ledger.begin_period(proof_only(@pool))
 }
 
 // Returns a partial datagram's holes in order, or none if it isn't being rebuilt. Until its last
@@ -125,7 +125,7 @@ fn Reassembler.hold(
   fragment: Fragment,
   report: fn(Abandoned),
 ) -> Outcome {
-  @ledger.charge(edit @pool, record, assembly.blocks_needed(@pool, fragment))
+  @ledger.update(edit @pool, record, assembly, assembly.blocks_needed(@pool, fragment))
 
   // Even alone in the pool, it would have to leave a block for its sender's account.
   if @pool.partial(record).blocks >= @capacity {
@@ -140,7 +140,7 @@ fn Reassembler.hold(
   }
 
   assembly.store(edit @pool, fragment)
-  @pool.set_partial(record, Partial { ..@pool.partial(record), assembly })
+  @ledger.update(edit @pool, record, assembly, 0)
   :incomplete
 }
 
@@ -152,7 +152,8 @@ fn Reassembler.discard(
   reason: Reason,
   report: fn(Abandoned),
 ) -> Outcome {
-  @ledger.bury(edit @pool, record)
+  if @pool.partial(record).assembly is some(assembly) { assembly.free(edit @pool) }
+  @ledger.update(edit @pool, record, none, 1 - @pool.partial(record).blocks)
   report(Abandoned { id: @pool.partial(record).id, reason })
   :discarded
 }

@@ -108,13 +108,18 @@ pub spec fn Assembly.cost(self, fragment: Fragment) -> Int {
   @pages.cost(fragment.offset, end_of(fragment))
 }
 
+pub spec fn Assembly.is_new(self, pool: Pool, id: DatagramId) -> Bool {
+  @id == id
+    and @is_settled(pool)
+    and identical(@received, Received.nothing())
+    and @block_count() == 1
+    and @has_slot()
+}
+
 pub fn Assembly.new(edit pool: Pool, id: ProofOnly<DatagramId>) -> Assembly {
   proved require pool.used < pool.size()
   claim pool.changed_only(old pool, :holes(id)) and pool.used == old pool.used + 1
-  claim result.id == id
-    and result.is_settled(pool)
-    and identical(result.received, Received.nothing())
-  claim result.block_count() == 1 and result.has_slot()
+  claim result.is_new(pool, id)
 
   Assembly {
     holes: HoleList.new(edit pool, proof_only(:holes(id))),

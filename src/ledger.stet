@@ -1,13 +1,18 @@
 // Keeps a record of each partial datagram and each sender, with the blocks that they're charged
 // for, and chooses what to abandon when room runs out. The records are blocks of the pool too.
+
+must not panic
+
+part proofs/ledger
+
 import ./assembly { Assembly }
-import ./directory { Directory, Hash }
+import ./directory { Directory, Hash, keyed_hash }
 import ./fragments { DatagramId }
 import ./pool { BlockId, Pool, max_blocks }
-import ./queues { Queue }
+import ./queues { Kind, Links, Queue }
 
-// Counts the sweeps that there have been.
-pub type Period = distinct Int
+// The time between two sweeps. No record outlives a second sweep, so these can wrap around.
+pub type Period = u32
 
 // A partial datagram. `blocks` counts this record too. One with no assembly is a tombstone, which
 // remembers that the datagram was discarded.
@@ -17,7 +22,7 @@ pub data Partial {
   account: BlockId,
   assembly: Assembly?,
   opened_in: Period,
-  blocks: Size = 0,
+  blocks: Size,
 }
 
 // A sender has an account for as long as it has a partial datagram. `blocks` counts this record and
@@ -34,129 +39,386 @@ pub data Victim { record: BlockId, is_over_share: Bool }
 
 // Sizes are in blocks. Each queue is in the order that its records joined it.
 pub type Ledger {
-  share: Size,
+  pub readonly share: Size,
   directory: Directory,
   partials: Queue = Queue.new(:all_partials),
   over_share: Queue = Queue.new(:accounts_over_share),
-  period: Period = 0,
+  pub readonly period: Period = 0,
   pub readonly blocks: Size = 0,
+  pub readonly records: ProofOnly<SpecMap<DatagramId, BlockId>> = proof_only(SpecMap()),
+  senders: ProofOnly<SpecMap<u32, BlockId>> = proof_only(SpecMap()),
 }
 
-pub fn Ledger.new(pool_size: u32, share: Size, secret: [u8; 16]) -> Ledger {
-  proved require 0 < pool_size <= max_blocks
+// No charge comes near this, so no sum overflows.
+const most_blocks = 1 << 40
 
+pub spec fn Ledger.is_valid(self, pool: Pool) -> Bool { @is_valid_but_for(pool, none) }
+
+// The record of a datagram, unless the pool has none.
+pub spec fn Ledger.entry(self, pool: Pool, id: DatagramId) -> Partial? {
+  if @records.get(id) is some(record) { pool.partials.get(record) } else { none }
+}
+
+pub spec fn Ledger.blocks_of(self, pool: Pool, sender: u32) -> Int {
+  if @senders.get(sender) is some(account) { pool.accounts.get(account)?.blocks else 0 } else { 0 }
+}
+
+// What would still be charged if this record were closed.
+pub spec fn Ledger.blocks_without(self, pool: Pool, partial: Partial) -> Int {
+  @blocks
+    - partial.blocks
+    - if @blocks_of(pool, partial.id.sender) == partial.blocks + 1 { 1 } else { 0 }
+}
+
+pub spec fn Ledger.is_anyone_over(self, pool: Pool) -> Bool {
+  any sender: u32 { @blocks_of(pool, sender) > @share }
+}
+
+// Nothing has changed but one datagram's record, and its sender's charge.
+pub spec fn Ledger.changed_only(
+  self,
+  pool: Pool,
+  was: Ledger,
+  before: Pool,
+  id: DatagramId,
+) -> Bool {
+  @is_valid(pool)
+    and @share == was.share
+    and @period == was.period
+    and pool.size() == before.size()
+    and @blocks - was.blocks == @blocks_of(pool, id.sender) - was.blocks_of(before, id.sender)
+    and (every sender: u32 {
+      sender == id.sender or @blocks_of(pool, sender) == was.blocks_of(before, sender)
+    })
+    and every other: DatagramId {
+      other == id
+        or (@records.get(other) == was.records.get(other)
+          and identical(@entry(pool, other), was.entry(before, other)))
+    }
+}
+
+pub fn Ledger.new(pool_size: u32, share: Size, secret: [u8; 16], pool: ProofOnly<Pool>) -> Ledger {
+  proved require 0 < pool_size <= max_blocks and pool.size() == pool_size
+  proved require pool.partials.is_empty() and pool.accounts.is_empty()
+  proved require every kind: Kind { pool.links_of(kind).is_empty() }
+  claim result.is_valid(pool) and result.share == share and result.blocks == 0
+  claim every id: DatagramId { result.entry(pool, id) is none }
+
+  proof nothing_charged(pool.partials, none)
   Ledger { share, directory: Directory.new(pool_size, secret) }
 }
 
 pub fn Ledger.find(self, pool: Pool, id: DatagramId) -> BlockId? {
+  proved require @is_valid(pool)
   claim never allocates
+  claim result == @records.get(id) and (result is none or @entry(pool, id)?.id == id)
 
   @directory.find(@hash(id), block => pool.is_partial_of(block, id))
 }
 
 pub fn Ledger.find_account(self, pool: Pool, sender: u32) -> BlockId? {
-  hash = @directory.hash(sender)
-  @directory.find(hash, block => pool.is_account_of(block, sender))
+  proved require @is_indexed(pool)
+  claim result == @senders.get(sender)
+    and (result is none or pool.accounts.get(result else never)?.sender == sender)
+
+  @directory.find(@directory.hash(sender), block => pool.is_account_of(block, sender))
 }
 
-// Starts a partial datagram, charges it for the blocks that this takes, and returns its record.
+// Starts a partial datagram, charges it for its record and its first block of holes, and returns
+// that record.
 pub fn Ledger.open(edit self, edit pool: Pool, id: DatagramId) -> BlockId {
+  proved require @is_valid(pool)
+    and not @records.has(id)
+    and pool.used + 3 <= pool.size()
+    and @blocks <= max_blocks
   claim never allocates
+  claim @changed_only(pool, old self, old pool, id) and pool.keeps_all_but(old pool, id)
+  claim @records.get(id) == result and pool.used - old pool.used == @blocks - old @blocks
+  claim @blocks <= old @blocks + 3
+  claim pool.partials.get(result) is some(partial)
+    and partial.id == id
+    and partial.blocks == 2
+    and partial.opened_in == @period
+    and @blocks_without(pool, partial) == old @blocks
+    and partial.assembly is some(assembly)
+    and assembly.is_new(pool, id)
 
+  proof @has_balance(pool, id.sender)
   account = @find_account(pool, id.sender) else @open_account(edit pool, id.sender)
-  used_before = pool.used
-  hash = @hash(id)
   assembly = Assembly.new(edit pool, proof_only(id))
-  record = pool.add_partial(Partial { id, hash, account, assembly, opened_in: @period })
-  @directory.add(hash, record)
-  @partials.push(edit pool, record)
-
-  var own = pool.account(account).partials
-  own.push(edit pool, record)
-  pool.set_account(account, Account { ..pool.account(account), partials: own })
-  @charge(edit pool, record, pool.used - used_before)
-  record
+  @add(edit pool, Partial { id, hash: @hash(id), account, assembly, opened_in: @period, blocks: 2 })
 }
 
 // Frees a partial datagram and its record.
 pub fn Ledger.close(edit self, edit pool: Pool, record: BlockId) {
+  spec closed = (old pool).partials[record]
+
+  proved require @is_valid(pool) and pool.partials.has(record)
+  proved require if closed.assembly is some(assembly) {
+    assembly.id == closed.id and assembly.is_intact(pool)
+  }
+
   claim never allocates
+  claim @changed_only(pool, old self, old pool, closed.id)
+    and pool.keeps_all_but(old pool, closed.id)
+  claim not @records.has(closed.id) and @blocks == (old self).blocks_without(old pool, closed)
+  claim pool.used - @blocks == old pool.used - old @blocks + closed.blocks - closed.blocks_held()
 
   partial = pool.partial(record)
   if partial.assembly is some(assembly) { assembly.free(edit pool) }
-  @charge(edit pool, record, -partial.blocks)
-  @directory.remove(partial.hash, record)
-  @partials.remove(edit pool, record)
-
-  var own = pool.account(partial.account).partials
-  own.remove(edit pool, record)
-  pool.set_account(partial.account, Account { ..pool.account(partial.account), partials: own })
-  pool.free_record(record)
-  if own.first is none { @close_account(edit pool, partial.account) }
+  @remove(edit pool, record)
+  proof @has_balance(pool, partial.id.sender)
+  if pool.account(partial.account).partials.first is none {
+    @close_account(edit pool, partial.account)
+  }
 }
 
-// Frees all of a datagram but its record, which stays as a tombstone.
-pub fn Ledger.bury(edit self, edit pool: Pool, record: BlockId) {
-  claim never allocates
-
-  assembly = pool.partial(record).assembly else panic("a datagram is only buried once")
-  pool.set_partial(record, Partial { ..pool.partial(record), assembly: none })
-  assembly.free(edit pool)
-  @charge(edit pool, record, 1 - pool.partial(record).blocks)
+// The blocks that a datagram really has, whatever it's charged for.
+pub spec fn Partial.blocks_held(self) -> Int {
+  if @assembly is some(assembly) { 1 + assembly.block_count() } else { 1 }
 }
 
-// Charges a datagram and its sender. A negative number of blocks is a refund.
-pub fn Ledger.charge(edit self, edit pool: Pool, record: BlockId, blocks: Int) {
-  claim never allocates
+// Saves a datagram's assembly, and charges it and its sender for more blocks. A negative number is
+// a refund.
+pub inline fn Ledger.update(
+  edit self,
+  edit pool: Pool,
+  record: BlockId,
+  assembly: Assembly?,
+  blocks: Int,
+) {
+  spec was = (old pool).partials[record]
 
+  proved require @is_valid(pool) and pool.partials.has(record)
+  proved require was.blocks + blocks >= 1 and @blocks + blocks <= most_blocks
+  claim @changed_only(pool, old self, old pool, was.id) and @blocks == old @blocks + blocks
+  claim pool.used == old pool.used and identical(pool.holdings, old pool.holdings)
+  claim @records.get(was.id) == record
+  claim identical(
+    pool.partials.get(record),
+    some(Partial { ..was, assembly, blocks: was.blocks + blocks }),
+  )
+
+  proof @covers(pool, record)
   partial = pool.partial(record)
-  pool.set_partial(record, Partial { ..partial, blocks: partial.blocks + blocks })
+  updated = Partial { ..partial, assembly, blocks: partial.blocks + blocks }
+  pool.set_partial(record, updated)
+  proof @stays_queued(old pool, pool)
   @charge_account(edit pool, partial.account, blocks)
+  proof still_add_up(
+    old @blocks,
+    (old pool).partials,
+    (old pool).accounts,
+    record,
+    updated,
+    pool.accounts,
+  )
 }
 
 // Chooses the datagram to abandon when the one in `growing` needs room. Senders that are over their
 // share pay first, in the order that they went over it. `growing` is making progress, so it's only
 // chosen if its sender has to pay and has nothing else.
 pub fn Ledger.choose_victim(self, pool: Pool, growing: BlockId) -> Victim {
+  proved require @is_valid(pool)
+    and pool.partials.get(growing) is some(partial)
+    and @blocks > partial.blocks + 1
   claim never allocates
+  claim pool.partials.get(result.record) is some(victim)
+    and @records.get(victim.id) == result.record
+    and if result.is_over_share {
+      @blocks_of(pool, victim.id.sender) > @share
+    } else {
+      not @is_anyone_over(pool) and result.record != growing
+    }
 
+  proof @over_share.first_is_earliest(pool.links_of(:accounts_over_share))
   if @over_share.first is some(account) {
-    record = pool.account(account).partials.first_except(pool, growing) else growing
-    return Victim { record, is_over_share: true }
+    own = pool.account(account).partials
+    proof own.first_is_earliest(pool.links_of(:own_partials))
+    return Victim { record: own.first_except(pool, growing) else growing, is_over_share: true }
   }
 
+  proof @is_not_alone(pool, growing)
   record = @partials.first_except(pool, growing) else panic("a datagram that's alone fits the pool")
   Victim { record, is_over_share: false }
 }
 
 // Returns the oldest record, if it was opened before this period began.
 pub fn Ledger.first_stale(self, pool: Pool) -> BlockId? {
+  proved require @is_valid(pool)
+  claim if result is some(record) {
+    pool.partials.get(record) is some(partial)
+      and partial.opened_in != @period
+      and @records.get(partial.id) == record
+  } else {
+    every record: BlockId {
+      if pool.partials.get(record) is some(partial) { partial.opened_in == @period }
+    }
+  }
+
+  proof @partials.first_is_earliest(pool.links_of(:all_partials))
   oldest = try @partials.first
-  if pool.partial(oldest).opened_in < @period { oldest } else { none }
+  if pool.partial(oldest).opened_in != @period { oldest } else { none }
 }
 
-pub fn Ledger.begin_period(edit self) { @period += 1 }
+pub fn Ledger.begin_period(edit self, pool: ProofOnly<Pool>) {
+  proved require @is_valid(pool)
+  proved require every record: BlockId {
+    if pool.partials.get(record) is some(partial) { partial.opened_in == @period }
+  }
 
-fn Ledger.hash(self, id: DatagramId) -> Hash {
-  @directory.hash((u64(id.sender) << 32) | u64(id.number))
+  claim @is_valid(pool)
+    and @period != old @period
+    and identical(self, Ledger { ..old self, period: @period })
+
+  @period +%= 1
+}
+
+fn Ledger.hash(self, id: DatagramId) -> Hash { hash_of(@directory.secret, id) }
+
+fn hash_of(secret: [u8; 16], id: DatagramId) -> Hash {
+  keyed_hash(secret, (u64(id.sender) << 32) | u64(id.number))
+}
+
+fn Ledger.add(edit self, edit pool: Pool, partial: Partial) -> BlockId {
+  proved require @is_valid_but_for(pool, partial.account) and pool.used < pool.size()
+  proved require not @records.has(partial.id) and @senders.get(partial.id.sender) == partial.account
+  proved require partial.hash == @hash(partial.id) and partial.opened_in == @period
+  proved require partial.blocks >= 1 and @blocks + partial.blocks <= most_blocks
+  claim @changed_only(pool, old self, old pool, partial.id)
+    and @blocks == old @blocks + partial.blocks
+  claim pool.used == old pool.used + 1 and identical(pool.holdings, old pool.holdings)
+  claim @records.get(partial.id) == result and identical(pool.partials.get(result), some(partial))
+
+  proof @has_balance(pool, partial.id.sender)
+  record = pool.add_partial(partial)
+  @records = proof_only(@records.with_entry(partial.id, record))
+  @directory.add(partial.hash, record)
+  @partials.push(edit pool, record)
+
+  var account = copy pool.account(partial.account)
+  account.partials.push(edit pool, record)
+  proof account.partials.first_is_earliest(pool.links_of(:own_partials))
+  pool.set_account(partial.account, account)
+  proof others_stay_linked(
+    (old pool).accounts,
+    (old pool).partials,
+    partial.account,
+    (old pool).links_of(:own_partials),
+    pool.links_of(:own_partials),
+  )
+  prove @is_indexed(pool)
+  prove @is_queued(pool, none)
+  @charge_account(edit pool, partial.account, partial.blocks)
+  proof still_add_up(
+    old @blocks,
+    (old pool).partials,
+    (old pool).accounts,
+    record,
+    partial,
+    pool.accounts,
+  )
+  prove @is_indexed(pool)
+  prove are_in_accounts(pool.accounts, pool.partials, pool.links_of(:own_partials), none)
+  prove @is_queued(pool, none)
+  prove @is_balanced(pool)
+  record
+}
+
+fn Ledger.remove(edit self, edit pool: Pool, record: BlockId) {
+  spec removed = (old pool).partials[record]
+
+  proved require @is_valid(pool) and pool.partials.has(record)
+  claim @is_valid_but_for(pool, removed.account) and @has_same_settings(pool, old self, old pool)
+  claim pool.used == old pool.used - 1 and identical(pool.holdings, old pool.holdings)
+  claim identical(pool.partials, (old pool).partials.without(record))
+  claim identical(@records, (old @records).without(removed.id))
+    and identical(@senders, old @senders)
+  claim @charged_only(pool, old self, old pool, removed.id.sender, -removed.blocks)
+
+  proof @covers(pool, record)
+  partial = pool.partial(record)
+  @records = proof_only(@records.without(partial.id))
+  @directory.remove(partial.hash, record)
+  @partials.remove(edit pool, record)
+
+  var account = copy pool.account(partial.account)
+  account.partials.remove(edit pool, record)
+  pool.set_account(partial.account, account)
+  pool.free_record(record)
+  proof charged_after_removal((old pool).partials, record)
+  proof others_stay_linked(
+    (old pool).accounts,
+    (old pool).partials,
+    partial.account,
+    (old pool).links_of(:own_partials),
+    pool.links_of(:own_partials),
+  )
+  prove @is_indexed(pool)
+  prove @is_queued(pool, partial.account)
+  @charge_account(edit pool, partial.account, -partial.blocks)
 }
 
 fn Ledger.open_account(edit self, edit pool: Pool, sender: u32) -> BlockId {
+  proved require @is_valid(pool)
+    and not @senders.has(sender)
+    and pool.used < pool.size()
+    and @blocks < most_blocks
+  claim @is_valid_but_for(pool, result) and @senders.get(sender) == result
+  claim @keeps_datagrams(pool, old self, old pool) and pool.used == old pool.used + 1
+  claim @charged_only(pool, old self, old pool, sender, 1)
+
+  proof nothing_charged(pool.partials, sender)
   hash = @directory.hash(sender)
   account = pool.add_account(Account { sender, hash })
+  @senders = proof_only(@senders.with_entry(sender, account))
   @directory.add(hash, account)
+  prove @is_indexed(pool)
+  prove @is_queued(pool, account)
   @charge_account(edit pool, account, 1)
   account
 }
 
 fn Ledger.close_account(edit self, edit pool: Pool, account: BlockId) {
+  proved require @is_valid_but_for(pool, account)
+  proved require pool.accounts.get(account) is some(closed) and closed.partials.first is none
+  claim @is_valid(pool)
+    and @keeps_datagrams(pool, old self, old pool)
+    and pool.used == old pool.used - 1
+  claim @charged_only(pool, old self, old pool, (old pool).accounts[account].sender, -1)
+
+  spec closed = pool.accounts[account]
+  proof closed.partials.first_is_earliest(pool.links_of(:own_partials))
+  proof nothing_charged(pool.partials, closed.sender)
   @charge_account(edit pool, account, -1)
   @directory.remove(pool.account(account).hash, account)
+  @senders = proof_only(@senders.without(closed.sender))
   pool.free_record(account)
 }
 
 // Every charge goes through here, so `over_share` has exactly the accounts that are over.
 fn Ledger.charge_account(edit self, edit pool: Pool, account: BlockId, blocks: Int) {
+  spec was = (old pool).accounts[account]
+
+  proved require pool.accounts.has(account) and @knows_who_is_over(pool)
+  proved require 0 <= was.blocks + blocks <= most_blocks and 0 <= @blocks + blocks <= most_blocks
+  claim @knows_who_is_over(pool)
+  claim identical(self, Ledger {
+    ..old self,
+    over_share: @over_share,
+    blocks: old @blocks + blocks,
+  })
+
+  claim identical(pool.accounts, (old pool).accounts.with_entry(account, Account {
+    ..was,
+    blocks: was.blocks + blocks,
+  }))
+
+  claim identical(pool.partials, old pool.partials) and identical(pool.holdings, old pool.holdings)
+  claim pool.used == old pool.used and pool.size() == (old pool).size()
+  claim identical(pool.links_of(:all_partials), (old pool).links_of(:all_partials))
+  claim identical(pool.links_of(:own_partials), (old pool).links_of(:own_partials))
+
   before = pool.account(account).blocks
   after = before + blocks
   pool.set_account(account, Account { ..pool.account(account), blocks: after })

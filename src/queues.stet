@@ -66,7 +66,14 @@ spec fn Queue.skips_none(self, links: SpecMap<BlockId, Links>) -> Bool {
   }
 }
 
-pub fn Queue.new(kind: Kind) -> Queue { Queue { kind } }
+pub fn Queue.new(kind: Kind) -> Queue {
+  claim result.kind == kind
+    and result.first is none
+    and every record: BlockId { not result.has(record) }
+  claim every links: SpecMap<BlockId, Links> { result.is_linked(links) }
+
+  Queue { kind }
+}
 
 pub fn Queue.push(edit self, edit pool: Pool, record: BlockId) {
   spec before = (old pool).links_of(old @kind)
