@@ -1,4 +1,6 @@
 // Laws about several calls. This file is only here for its proofs, and users can't import it.
+import cost
+import ./reassembly { Outcome, Reassembler }
 import ./src/fragments { Fragment, Invalid, Mtu }
 
 // Decoding a packet gives back the fragment that was encoded.
@@ -50,4 +52,31 @@ spec fn is_tail(tail: Fragment, whole: Fragment) -> Bool {
     and tail.is_last == whole.is_last
     and whole.offset <= tail.offset <= whole.offset + whole.payload.size
     and tail.payload == whole.payload[tail.offset - whole.offset..]
+}
+
+// No packet can crash or hang a receiver, whatever it has had before. These use a callback that
+// does nothing, since a caller's own is free to panic or allocate. The only recursion frees a tree
+// of pages, and src/pages.stet proves that it's at most six calls deep.
+pub fn takes_any_packet(edit receiver: Reassembler, packet: [u8]) -> Outcome fails Invalid {
+  claim never panics except ["deep recursion"]
+  claim terminates
+
+  receiver.receive(Fragment.decode(packet), _ => {})
+}
+
+// Receiving uses the heap only for a datagram that it delivers.
+pub fn takes_any_fragment(edit receiver: Reassembler, fragment: Fragment) -> Outcome {
+  claim never panics except ["deep recursion"]
+  claim terminates
+  claim if result is not :delivered(_) { cost.memory() <= 0 }
+
+  receiver.receive(fragment, _ => {})
+}
+
+pub fn sweeps_safely(edit receiver: Reassembler) {
+  claim never panics except ["deep recursion"]
+  claim terminates
+  claim never allocates
+
+  receiver.sweep(_ => {})
 }

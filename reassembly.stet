@@ -3,11 +3,15 @@
 
 pub module
 
-import ./src/assembly { Assembly }
+part src/state, src/proofs/state
+
+import ./src/assembly { Assembly, Verdict }
 import ./src/fragments
 import ./src/holes
-import ./src/ledger { Ledger }
-import ./src/pool { BlockId, Pool, block_size }
+import ./src/ledger { Ledger, Partial }
+import ./src/pages { most_blocks_for }
+import ./src/pool { BlockId, Pool, block_size, max_blocks }
+import ./src/received
 
 pub const header_size = fragments.header_size
 pub const max_datagram_size = fragments.max_datagram_size
@@ -19,6 +23,7 @@ pub type Invalid = fragments.Invalid
 pub type Mtu = fragments.Mtu
 pub type Offset = fragments.Offset
 pub type Pieces = fragments.Pieces
+pub type Received = received.Received
 
 // A pool's size in bytes. The limit comes from the 32-bit addresses that are used inside it.
 pub type PoolSize = Int where 0 <= it <= 1 << 36
@@ -44,18 +49,21 @@ pub Abandoned is Shown {
   }
 }
 
-// A fragment is checked before anything is abandoned for it. That can take a block each for its
-// sender's account, its datagram's record and its holes, so the pool has these beyond its capacity.
-const spare_blocks = 3
-
-// Rebuilds datagrams from their fragments. `capacity` is in blocks.
-pub type Reassembler { pool: Pool, ledger: Ledger, capacity: Size }
+// Rebuilds datagrams from their fragments.
+pub type Reassembler { state: State }
+  claim @state.is_sound()
+  claim every pub method {
+    @pool_size() == (old self).pool_size() and @share() == (old self).share()
+  }
 
 // Sets aside all the memory that partial datagrams will use. Each sender has a share of this many
 // bytes, and may use more while there's room. The secret is 16 bytes that senders can't guess, such
 // as `Random.bytes(16)`.
 pub fn Reassembler.new(pool_size: PoolSize, share: Size, secret: [u8]) -> Reassembler {
   require secret.size == 16
+  claim never panics
+  claim result.pool_size() == pool_size - pool_size % 256 and result.share() == share - share % 256
+  claim every id: DatagramId { result.status(id) is :unknown }
 
   var key = [u8(0); 16]
   key.copy_from(secret)
@@ -63,29 +71,85 @@ pub fn Reassembler.new(pool_size: PoolSize, share: Size, secret: [u8]) -> Reasse
   blocks = u32(capacity + spare_blocks)
   pool = Pool.new(blocks)
   ledger = Ledger.new(blocks, share / block_size, key, proof_only(pool))
-  Reassembler { pool, ledger, capacity }
+  Reassembler { state: State { pool, ledger, capacity } }
 }
 
 // Takes in a fragment, and returns its datagram if that's now complete. It calls `report` for each
 // datagram that it abandons, which may be this fragment's own.
 pub fn Reassembler.receive(edit self, fragment: Fragment, report: fn(Abandoned)) -> Outcome {
-  record = @ledger.find(@pool, fragment.id) else {
-    if fragment.offset == 0 and fragment.is_last { return :delivered(fragment.payload.list()) }
-    @ledger.open(edit @pool, fragment.id)
+  spec was = old self
+  spec id = fragment.id
+  spec earlier = was.status(id).received()
+  spec is_refused = was.status(id) is :discarded
+  spec disagrees = earlier.disputes_length(fragment) or earlier.disputes_bytes(fragment)
+
+  // A datagram is delivered exactly when every byte is present, and it's those bytes.
+  claim (result is :delivered(_))
+    == (not is_refused and not disagrees and earlier.plus(fragment).is_whole())
+  claim if result is :delivered(datagram) {
+    earlier.plus(fragment).spells(datagram) and @status(id) is :unknown
   }
 
-  var assembly = @pool.partial(record).assembly else return :discarded
-  used_before = @pool.used
-  verdict = assembly.admit(edit @pool, fragment)
-  @ledger.update(edit @pool, record, assembly, @pool.used - used_before)
+  claim if result is :incomplete {
+    identical(@status(id), :partial(earlier.plus(fragment))) and @is_stale(id) == was.is_stale(id)
+  }
 
-  match verdict {
-    :incomplete => @hold(record, assembly, fragment, report)
-    :conflicting_bytes => @discard(record, :conflicting_bytes, report)
-    :conflicting_lengths => @discard(record, :conflicting_lengths, report)
+  // A disagreement discards the whole datagram, and its later fragments are refused.
+  claim if disagrees or is_refused {
+    result is :discarded and @status(id) is :discarded and @is_stale(id) == was.is_stale(id)
+  }
+
+  // Its own datagram is reported when it's lost, with the true reason.
+  claim if is_refused or result is not :discarded {
+    @reported(id) is none
+  } else if earlier.disputes_length(fragment) {
+    @reported(id) == :conflicting_lengths
+  } else if earlier.disputes_bytes(fragment) {
+    @reported(id) == :conflicting_bytes
+  } else {
+    @reported(id) is some(:over_share | :too_large) and @status(id) is :unknown
+  }
+
+  // Any other datagram is left as it was, or else lost whole for lack of room, with a report.
+  claim every other: DatagramId {
+    other == id
+      or @keeps(was, other)
+      or @loses(was, other, :over_share)
+      or @loses(was, other, :pool_full)
+  }
+
+  // Another sender that's within its share loses nothing while anyone is left over theirs.
+  claim every other: DatagramId {
+    if other.sender != id.sender
+        and not was.is_over_share(other.sender)
+        and not @keeps(was, other) {
+      @loses(was, other, :pool_full) and every sender: u32 { not @is_over_share(sender) }
+    }
+  }
+
+  // Nothing is lost for room while there's room.
+  claim if was.has_room_for(fragment) or result is :delivered(_) or disagrees or is_refused {
+    @reported(id) is not some(:over_share | :too_large)
+      and every other: DatagramId { other == id or @keeps(was, other) }
+  }
+
+  @state.forget_reports()
+  spec start = @state
+  record = @state.ledger.find(@state.pool, fragment.id) else {
+    if fragment.offset == 0 and fragment.is_last { return :delivered(fragment.payload.list()) }
+    @state.open(fragment.id)
+  }
+
+  var assembly = @state.pool.partial(record).assembly else return :discarded
+  proof @state.begins(start, record)
+  match @state.admit(record, edit assembly, fragment, proof_only(start)) {
+    :incomplete => @state.hold(record, assembly, fragment, report, proof_only(start))
+    :conflicting_bytes => @state.discard(record, :conflicting_bytes, report, proof_only(start))
+    :conflicting_lengths => @state.discard(record, :conflicting_lengths, report, proof_only(start))
     :complete => {
-      datagram = assembly.finish(@pool, fragment)
-      @ledger.close(edit @pool, record)
+      prove not earlier.disputes_length(fragment)
+      datagram = assembly.finish(@state.pool, fragment)
+      @state.close(record, proof_only(start))
       :delivered(datagram)
     }
   }
@@ -95,73 +159,97 @@ pub fn Reassembler.receive(edit self, fragment: Fragment, report: fn(Abandoned))
 // 30 seconds, a datagram has from 30 to 60 seconds to arrive. That keeps the remains of an old
 // datagram from being joined to a new one, once its sender has come round to the same number.
 pub fn Reassembler.sweep(edit self, report: fn(Abandoned)) {
-  while @ledger.first_stale(@pool) is some(record) { @abandon(record, :timed_out, report) }
-  @ledger.begin_period(proof_only(@pool))
+  spec was = old self
+
+  claim every id: DatagramId {
+    if was.is_stale(id) {
+      @loses(was, id, :timed_out)
+    } else {
+      identical(@status(id), was.status(id)) and @reported(id) is none
+    }
+  }
+
+  claim every id: DatagramId { @status(id) is :unknown or @is_stale(id) }
+
+  @state.forget_reports()
+  @state.time_out(report)
 }
 
 // Returns a partial datagram's holes in order, or none if it isn't being rebuilt. Until its last
 // fragment arrives, the last hole runs to `max_datagram_size`.
 pub fn Reassembler.holes(self, id: DatagramId) -> List<Hole>? {
-  record = try @ledger.find(@pool, id)
-  assembly = try @pool.partial(record).assembly
-  assembly.missing(@pool)
+  claim never panics
+  claim if @status(id) is :partial(so_far) {
+    result is some(listed) and so_far.has_holes(listed)
+  } else {
+    result is none
+  }
+
+  record = try @state.ledger.find(@state.pool, id)
+  assembly = try @state.pool.partial(record).assembly
+  assembly.missing(@state.pool)
 }
 
 // Returns how many bytes of the pool are in use, bookkeeping included.
-pub fn Reassembler.used(self) -> Size { @pool.used * block_size }
+pub fn Reassembler.used(self) -> Size {
+  claim never panics
+
+  // The pool never overfills, and nothing stays in it once its datagrams have left.
+  claim result == @bytes_used() and result <= @pool_size()
+  claim if every id: DatagramId { @status(id) is :unknown } { result == 0 }
+
+  proof @state.ledger.charges_only_for_records(@state.pool)
+  @state.pool.used * block_size
+}
 
 // Returns how many bytes of the pool count toward a sender's share.
 pub fn Reassembler.used_by(self, sender: u32) -> Size {
-  account = @ledger.find_account(@pool, sender) else return 0
-  @pool.account(account).blocks * block_size
+  claim never panics
+  claim (result > @share()) == @is_over_share(sender) and result <= @bytes_used()
+  claim if every id: DatagramId { id.sender != sender or @status(id) is :unknown } { result == 0 }
+
+  proof @state.ledger.charges_only_for_records(@state.pool)
+  @state.ledger.charged_to(@state.pool, sender) * block_size
 }
 
-// Makes room for an admitted fragment's bytes, and stores them. They're charged first, so that a
-// sender can't push others out with the very fragment that takes it over its share.
-fn Reassembler.hold(
-  edit self,
-  record: BlockId,
-  take assembly: Assembly,
-  fragment: Fragment,
-  report: fn(Abandoned),
-) -> Outcome {
-  @ledger.update(edit @pool, record, assembly, assembly.blocks_needed(@pool, fragment))
+// The rest are the words that the claims use.
 
-  // Even alone in the pool, it would have to leave a block for its sender's account.
-  if @pool.partial(record).blocks >= @capacity {
-    @abandon(record, :too_large, report)
-    return :discarded
+// What a reassembler knows of a datagram.
+pub spec type Status = unknown | partial(Received) | discarded
+
+pub spec fn Status.received(self) -> Received {
+  if self is :partial(so_far) { so_far } else { Received.nothing() }
+}
+
+pub spec fn Reassembler.status(self, id: DatagramId) -> Status { status_of(@state.entry(id)) }
+
+// It was there at the latest sweep.
+pub spec fn Reassembler.is_stale(self, id: DatagramId) -> Bool { @state.is_stale(id) }
+
+// What the latest `receive` or `sweep` reported of a datagram.
+pub spec fn Reassembler.reported(self, id: DatagramId) -> Reason? { @state.reports.get(id) }
+
+pub spec fn Reassembler.keeps(self, was: Reassembler, id: DatagramId) -> Bool {
+  identical(@status(id), was.status(id))
+    and @is_stale(id) == was.is_stale(id)
+    and @reported(id) is none
+}
+
+// A datagram that was discarded has been reported already.
+pub spec fn Reassembler.loses(self, was: Reassembler, id: DatagramId, reason: Reason) -> Bool {
+  @status(id) is :unknown and match was.status(id) {
+    :partial(_) => @reported(id) == reason
+    :discarded => @reported(id) is none
+    :unknown => false
   }
-
-  while @ledger.blocks > @capacity {
-    victim = @ledger.choose_victim(@pool, record)
-    @abandon(victim.record, if victim.is_over_share { :over_share } else { :pool_full }, report)
-    if victim.record == record { return :discarded }
-  }
-
-  assembly.store(edit @pool, fragment)
-  @ledger.update(edit @pool, record, assembly, 0)
-  :incomplete
 }
 
-// Leaves a tombstone. Without one, a second copy of the bad fragment could start the datagram
-// again, and the good fragments that are still on their way would finish it.
-fn Reassembler.discard(
-  edit self,
-  record: BlockId,
-  reason: Reason,
-  report: fn(Abandoned),
-) -> Outcome {
-  if @pool.partial(record).assembly is some(assembly) { assembly.free(edit @pool) }
-  @ledger.update(edit @pool, record, none, 1 - @pool.partial(record).blocks)
-  report(Abandoned { id: @pool.partial(record).id, reason })
-  :discarded
-}
+pub spec fn Reassembler.pool_size(self) -> Int { @state.capacity * block_size }
+pub spec fn Reassembler.share(self) -> Int { @state.ledger.share * block_size }
+pub spec fn Reassembler.bytes_used(self) -> Int { @state.pool.used * block_size }
+pub spec fn Reassembler.is_over_share(self, sender: u32) -> Bool { @state.is_over_share(sender) }
 
-fn Reassembler.abandon(edit self, record: BlockId, reason: Reason, report: fn(Abandoned)) {
-  partial = @pool.partial(record)
-  @ledger.close(edit @pool, record)
-
-  // A tombstone's datagram was reported when it was discarded.
-  if partial.assembly is not none { report(Abandoned { id: partial.id, reason }) }
+// There's surely room, even for the indexes and records that the fragment may need.
+pub spec fn Reassembler.has_room_for(self, fragment: Fragment) -> Bool {
+  @bytes_used() + fragment.payload.size + fragment.payload.size / 16 + (6 << 10) <= @pool_size()
 }

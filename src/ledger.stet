@@ -116,7 +116,16 @@ pub fn Ledger.find(self, pool: Pool, id: DatagramId) -> BlockId? {
   @directory.find(@hash(id), block => pool.is_partial_of(block, id))
 }
 
-pub fn Ledger.find_account(self, pool: Pool, sender: u32) -> BlockId? {
+// Returns how many blocks count toward a sender's share.
+pub fn Ledger.charged_to(self, pool: Pool, sender: u32) -> Size {
+  proved require @is_valid(pool)
+  claim result == @blocks_of(pool, sender) and result <= @blocks
+
+  proof @has_balance(pool, sender)
+  pool.account(@find_account(pool, sender) else return 0).blocks
+}
+
+fn Ledger.find_account(self, pool: Pool, sender: u32) -> BlockId? {
   proved require @is_indexed(pool)
   claim result == @senders.get(sender)
     and (result is none or pool.accounts.get(result else never)?.sender == sender)

@@ -256,54 +256,69 @@ pub fn Pool.is_account_of(self, block: BlockId, sender: u32) -> Bool {
   @blocks.get(u32(block)) is some(:account(found)) and found.account.sender == sender
 }
 
-pub inline fn Pool.partial(self, id: BlockId) -> read Partial {
+pub fn Pool.partial(self, id: BlockId) -> read Partial {
   proved require @partials.has(id)
   claim identical(result, @partials[id])
 
-  @partial_block(id).partial
+  :partial(block) = @blocks[u32(id)] else panic("expected a partial")
+  block.partial
 }
 
-pub inline fn Pool.set_partial(edit self, id: BlockId, partial: Partial) {
+pub fn Pool.set_partial(edit self, id: BlockId, partial: Partial) {
   proved require @partials.has(id)
   claim identical(@partials, (old @partials).with_entry(id, partial))
   claim @used == old @used and @size() == (old self).size() and identical(@holdings, old @holdings)
   claim identical(@accounts, old @accounts) and identical(@all_links, old @all_links)
 
-  @partial_block(id).partial = partial
+  :partial(block) = edit @blocks[u32(id)] else panic("expected a partial")
+  block.partial = partial
   @partials = proof_only(@partials.with_entry(id, partial))
 }
 
-pub inline fn Pool.account(self, id: BlockId) -> read Account {
+pub fn Pool.account(self, id: BlockId) -> read Account {
   proved require @accounts.has(id)
   claim identical(result, @accounts[id])
 
-  @account_block(id).account
+  :account(block) = @blocks[u32(id)] else panic("expected an account")
+  block.account
 }
 
-pub inline fn Pool.set_account(edit self, id: BlockId, account: Account) {
+pub fn Pool.set_account(edit self, id: BlockId, account: Account) {
   proved require @accounts.has(id)
   claim identical(@accounts, (old @accounts).with_entry(id, account))
   claim @used == old @used and @size() == (old self).size() and identical(@holdings, old @holdings)
   claim identical(@partials, old @partials) and identical(@all_links, old @all_links)
 
-  @account_block(id).account = account
+  :account(block) = edit @blocks[u32(id)] else panic("expected an account")
+  block.account = account
   @accounts = proof_only(@accounts.with_entry(id, account))
 }
 
-pub inline fn Pool.links(self, kind: Kind, id: BlockId) -> Links {
+pub fn Pool.links(self, kind: Kind, id: BlockId) -> Links {
   proved require @links_of(kind).has(id)
   claim result == @links_of(kind)[id]
 
-  @link_place(kind, id)
+  match @blocks[u32(id)] {
+    :partial(block) if kind is :all_partials => block.in_pool
+    :partial(block) if kind is :own_partials => block.in_account
+    :account(block) if kind is :accounts_over_share => block.in_over_share
+    else => panic("expected a record that this queue can hold")
+  }
 }
 
-pub inline fn Pool.set_links(edit self, kind: Kind, id: BlockId, links: Links) {
+pub fn Pool.set_links(edit self, kind: Kind, id: BlockId, links: Links) {
   proved require @links_of(kind).has(id) or @can_join(kind, id)
   claim @relinked_only(old self, kind)
   claim identical(@links_of(kind), (old self).links_of(kind).with_entry(id, links))
 
   spec linked = @links_of(kind).with_entry(id, links)
-  @link_place(kind, id) = links
+  match edit @blocks[u32(id)] {
+    :partial(block) if kind is :all_partials => block.in_pool = links
+    :partial(block) if kind is :own_partials => block.in_account = links
+    :account(block) if kind is :accounts_over_share => block.in_over_share = links
+    else => panic("expected a record that this queue can hold")
+  }
+
   @all_links = proof_only(@all_links.with_entry(kind, linked))
 }
 
@@ -312,27 +327,22 @@ pub spec fn Pool.can_join(self, kind: Kind, id: BlockId) -> Bool {
 }
 
 // Tells proofs that a record has left its queue. It does nothing at run time.
-pub inline fn Pool.forget_links(edit self, kind: Kind, id: BlockId) {
+pub fn Pool.forget_links(edit self, kind: Kind, id: BlockId) {
   claim @relinked_only(old self, kind)
   claim identical(@links_of(kind), (old self).links_of(kind).without(id))
 
   @all_links = proof_only(@all_links.with_entry(kind, @links_of(kind).without(id)))
 }
 
-pub inline fn Pool.page(self, id: BlockId, owner: ProofOnly<Owner>) -> [u8] {
+pub fn Pool.page(self, id: BlockId, owner: ProofOnly<Owner>) -> [u8] {
   proved require @holding(owner).get(id) is some(:page(_))
   claim @holding(owner)[id] is :page(page) and result == page
 
-  @page_place(id)
+  :page(page) = @blocks[u32(id)] else panic("expected a page")
+  page
 }
 
-pub inline fn Pool.write_page(
-  edit self,
-  id: BlockId,
-  at: Size,
-  bytes: [u8],
-  owner: ProofOnly<Owner>,
-) {
+pub fn Pool.write_page(edit self, id: BlockId, at: Size, bytes: [u8], owner: ProofOnly<Owner>) {
   proved require @holding(owner).get(id) is some(:page(_)) and at + bytes.size <= block_size
   claim @rewrote(old self, owner, id)
   claim (old self).holding(owner)[id] is :page(was)
@@ -341,18 +351,20 @@ pub inline fn Pool.write_page(
       now[i] == if at <= i < at + bytes.size { bytes[i - at] } else { was[i] }
     }
 
-  @page_place(id)[at..at + bytes.size].copy_from(bytes)
+  :page(page) = edit @blocks[u32(id)] else panic("expected a page")
+  page[at..at + bytes.size].copy_from(bytes)
   @holdings = proof_only(with_block(@holdings, owner, id, @blocks[u32(id)]))
 }
 
-pub inline fn Pool.entry(self, id: BlockId, entry: Size, owner: ProofOnly<Owner>) -> BlockId? {
+pub fn Pool.entry(self, id: BlockId, entry: Size, owner: ProofOnly<Owner>) -> BlockId? {
   proved require @holding(owner).get(id) is some(:index(_)) and entry < index_size
   claim @holding(owner)[id] is :index(index) and result == index[entry]
 
-  @index_place(id)[entry]
+  :index(index) = @blocks[u32(id)] else panic("expected an index")
+  index[entry]
 }
 
-pub inline fn Pool.set_entry(
+pub fn Pool.set_entry(
   edit self,
   id: BlockId,
   entry: Size,
@@ -367,25 +379,28 @@ pub inline fn Pool.set_entry(
       now[i] == if i == entry { some(child) } else { was[i] }
     }
 
-  @index_place(id)[entry] = child
+  :index(index) = edit @blocks[u32(id)] else panic("expected an index")
+  index[entry] = child
   @holdings = proof_only(with_block(@holdings, owner, id, @blocks[u32(id)]))
 }
 
-pub inline fn Pool.older_holes(self, id: BlockId, owner: ProofOnly<Owner>) -> BlockId? {
+pub fn Pool.older_holes(self, id: BlockId, owner: ProofOnly<Owner>) -> BlockId? {
   proved require @holding(owner).get(id) is some(:holes(_))
   claim @holding(owner)[id] is :holes(holes) and result == holes.older
 
-  @hole_block(id).older
+  :holes(holes) = @blocks[u32(id)] else panic("expected a block of holes")
+  holes.older
 }
 
-pub inline fn Pool.hole(self, id: HoleId, owner: ProofOnly<Owner>) -> HoleNode {
+pub fn Pool.hole(self, id: HoleId, owner: ProofOnly<Owner>) -> HoleNode {
   proved require hole_in(@holding(owner), id) is not none
   claim result == hole_in(@holding(owner), id)
 
-  @hole_block(block_of(id)).slots[u32(id) % holes_per_block]
+  :holes(holes) = @blocks[u32(block_of(id))] else panic("expected a block of holes")
+  holes.slots[u32(id) % holes_per_block]
 }
 
-pub inline fn Pool.set_hole(edit self, id: HoleId, node: HoleNode, owner: ProofOnly<Owner>) {
+pub fn Pool.set_hole(edit self, id: HoleId, node: HoleNode, owner: ProofOnly<Owner>) {
   spec before = (old self).holding(owner)
 
   proved require hole_in(before, id) is not none
@@ -397,7 +412,8 @@ pub inline fn Pool.set_hole(edit self, id: HoleId, node: HoleNode, owner: ProofO
   claim every block: BlockId { older_in(@holding(owner), block) == older_in(before, block) }
 
   block = block_of(id)
-  @hole_block(block).slots[u32(id) % holes_per_block] = node
+  :holes(holes) = edit @blocks[u32(block)] else panic("expected a block of holes")
+  holes.slots[u32(id) % holes_per_block] = node
   @holdings = proof_only(with_block(@holdings, owner, block, @blocks[u32(block)]))
 }
 
@@ -430,32 +446,4 @@ pub spec fn Pool.rewrote(self, before: Pool, owner: Owner, id: BlockId) -> Bool 
     and @changed_only(before, owner)
     and @holding(owner).get(id) is some(block)
     and identical(@holding(owner), before.holding(owner).with_entry(id, block))
-}
-
-fn Pool.partial_block(self, id: BlockId) -> edit PartialBlock {
-  if edit @blocks[u32(id)] is :partial(partial) { partial } else { panic("expected a partial") }
-}
-
-fn Pool.account_block(self, id: BlockId) -> edit AccountBlock {
-  if edit @blocks[u32(id)] is :account(account) { account } else { panic("expected an account") }
-}
-
-fn Pool.link_place(self, kind: Kind, id: BlockId) -> edit Links {
-  match kind {
-    :all_partials => @partial_block(id).in_pool
-    :own_partials => @partial_block(id).in_account
-    :accounts_over_share => @account_block(id).in_over_share
-  }
-}
-
-fn Pool.page_place(self, id: BlockId) -> edit [u8; block_size] {
-  if edit @blocks[u32(id)] is :page(page) { page } else { panic("expected a page") }
-}
-
-fn Pool.index_place(self, id: BlockId) -> edit [BlockId?; index_size] {
-  if edit @blocks[u32(id)] is :index(index) { index } else { panic("expected an index") }
-}
-
-fn Pool.hole_block(self, id: BlockId) -> edit HoleBlock {
-  if edit @blocks[u32(id)] is :holes(holes) { holes } else { panic("expected a block of holes") }
 }

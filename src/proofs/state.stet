@@ -1,0 +1,163 @@
+// What holds between calls of a Reassembler, and between the steps of one call.
+part of reassembly
+
+spec fn State.entry(self, id: DatagramId) -> Partial? { @ledger.entry(@pool, id) }
+
+spec fn status_of(entry: Partial?) -> Status {
+  partial = entry else return :unknown
+  if partial.assembly is some(assembly) { :partial(assembly.received) } else { :discarded }
+}
+
+spec fn State.is_stale(self, id: DatagramId) -> Bool {
+  @entry(id) is some(partial) and partial.opened_in != @ledger.period
+}
+
+spec fn State.is_over_share(self, sender: u32) -> Bool {
+  @ledger.blocks_of(@pool, sender) > @ledger.share
+}
+
+// Each block that's in use is charged for, and they all fit.
+spec fn State.is_sound(self) -> Bool {
+  @is_sound_but_for(none) and @pool.used == @ledger.blocks <= @capacity
+}
+
+// Each datagram is charged for the blocks that it has, and they hold what it has received.
+spec fn State.is_sound_but_for(self, unsettled: DatagramId?) -> Bool {
+  @pool.size() == @capacity + spare_blocks
+    and @pool.size() <= max_blocks
+    and @ledger.is_valid(@pool)
+    and every id: DatagramId {
+      if @entry(id) is some(partial) and unsettled != id {
+        partial.id == id
+          and partial.blocks == partial.blocks_held()
+          and if partial.assembly is some(assembly) {
+            assembly.id == id and assembly.is_settled(@pool)
+          }
+      }
+    }
+}
+
+spec fn State.has_same_settings(self, start: State) -> Bool {
+  @capacity == start.capacity
+    and @ledger.share == start.ledger.share
+    and @ledger.period == start.ledger.period
+}
+
+spec fn State.can_free(self, record: BlockId) -> Bool {
+  @pool.partials.get(record) is some(partial)
+    and if partial.assembly is some(assembly) {
+      assembly.id == partial.id and assembly.is_intact(@pool)
+    }
+}
+
+// Since the call began, only this record has changed.
+spec fn State.is_working_on(self, record: BlockId, start: State) -> Bool {
+  @pool.partials.get(record) is some(partial)
+    and start.is_sound()
+    and @is_sound_but_for(partial.id)
+    and @has_same_settings(start)
+    and @can_free(record)
+    and @ledger.records.get(partial.id) == record
+    and (start.entry(partial.id) is none or start.ledger.records.get(partial.id) == record)
+    and @is_stale(partial.id) == start.is_stale(partial.id)
+    and @reports.is_empty()
+    and @keeps_others(start, partial.id)
+    and (every sender: u32 {
+      sender == partial.id.sender
+        or @ledger.blocks_of(@pool, sender) == start.ledger.blocks_of(start.pool, sender)
+    })
+    and @pool.used <= start.pool.used + spare_blocks
+    and @ledger.blocks - partial.blocks == @pool.used - partial.blocks_held()
+    and @ledger.blocks_without(@pool, partial) <= start.ledger.blocks
+    and if start.entry(partial.id) is some(was) {
+      @ledger.blocks - partial.blocks == start.ledger.blocks - was.blocks
+    }
+}
+
+spec fn State.is_charged_exactly(self, record: BlockId) -> Bool {
+  @pool.partials.get(record) is some(partial) and partial.blocks == partial.blocks_held()
+}
+
+// Making room hasn't touched this record.
+spec fn State.still_has(self, record: BlockId, was: State) -> Bool {
+  was.pool.partials.get(record) is some(partial)
+    and identical(@pool.partials.get(record), some(partial))
+    and @ledger.records.get(partial.id) == record
+    and not @reports.has(partial.id)
+    and @pool.used - @ledger.blocks == was.pool.used - was.ledger.blocks
+    and identical(@pool.holding(:holes(partial.id)), was.pool.holding(:holes(partial.id)))
+    and identical(@pool.holding(:pages(partial.id)), was.pool.holding(:pages(partial.id)))
+}
+
+spec fn State.keeps(self, was: State, id: DatagramId) -> Bool {
+  identical(@entry(id), was.entry(id)) and not @reports.has(id)
+}
+
+spec fn State.keeps_others(self, was: State, id: DatagramId) -> Bool {
+  every other: DatagramId { other == id or @keeps(was, other) }
+}
+
+spec fn State.loses(self, was: State, id: DatagramId, reason: Reason) -> Bool {
+  was.entry(id) is some(partial)
+    and @entry(id) is none
+    and @reports.get(id) == if partial.assembly is none { none } else { some(reason) }
+}
+
+spec fn State.lost_only(self, was: State, id: DatagramId, reason: Reason) -> Bool {
+  @has_same_settings(was)
+    and @ledger.changed_only(@pool, was.ledger, was.pool, id)
+    and @pool.keeps_all_but(was.pool, id)
+    and @ledger.blocks < was.ledger.blocks
+    and @loses(was, id, reason)
+    and every other: DatagramId { other == id or @reports.get(other) == was.reports.get(other) }
+}
+
+// To make room for one datagram, other senders have only lost blocks. One that was within its share
+// only did so once nobody was over.
+spec fn State.made_room_fairly(self, start: State, id: DatagramId) -> Bool {
+  (every sender: u32 {
+    sender == id.sender
+      or @ledger.blocks_of(@pool, sender) <= start.ledger.blocks_of(start.pool, sender)
+  })
+    and every other: DatagramId {
+      other == id
+        or @keeps(start, other)
+        or (@loses(start, other, :over_share)
+          and (other.sender == id.sender or start.is_over_share(other.sender)))
+        or (@loses(start, other, :pool_full) and not @ledger.is_anyone_over(@pool))
+    }
+}
+
+proof fn State.begins(self, start: State, record: BlockId) {
+  require @is_working_on(record, start)
+    or (identical(self, start)
+      and @is_sound()
+      and @reports.is_empty()
+      and @pool.partials.has(record))
+  claim @is_working_on(record, start)
+
+  @ledger.covers(@pool, record)
+}
+
+// A change to one datagram leaves the others sound.
+proof fn stay_sound(was: State, now: State, id: DatagramId) {
+  require was.is_sound_but_for(id) and now.capacity == was.capacity
+  require now.ledger.changed_only(now.pool, was.ledger, was.pool, id)
+    and now.pool.keeps_all_but(was.pool, id)
+  claim now.is_sound_but_for(id)
+}
+
+proof fn stays_fair(
+  start: State,
+  was: State,
+  now: State,
+  id: DatagramId,
+  lost: DatagramId,
+  reason: Reason,
+) {
+  require was.made_room_fairly(start, id) and now.lost_only(was, lost, reason)
+  require (reason is :over_share and was.is_over_share(lost.sender))
+    or (reason is :pool_full and not was.ledger.is_anyone_over(was.pool))
+  require was.has_same_settings(start)
+  claim now.made_room_fairly(start, id)
+}

@@ -1,0 +1,279 @@
+// The steps of receiving a fragment and of sweeping. Between two of them, one datagram may be out
+// of step with the pool, so they can't be methods of Reassembler, whose claims always hold.
+part of reassembly
+
+// A fragment is checked before anything is abandoned for it. That can take a block each for its
+// sender's account, its datagram's record and its holes, so the pool has these beyond its capacity.
+const spare_blocks = 3
+
+// `capacity` is in blocks.
+type State {
+  pool: Pool,
+  ledger: Ledger,
+  capacity: Size,
+  reports: ProofOnly<SpecMap<DatagramId, Reason>> = proof_only(SpecMap()),
+}
+
+fn State.open(edit self, id: DatagramId) -> BlockId {
+  proved require @is_sound() and not @ledger.records.has(id) and @reports.is_empty()
+  claim @is_working_on(result, old self)
+    and @is_charged_exactly(result)
+    and @pool.partials[result].id == id
+  claim @pool.partials[result].assembly is some(assembly) and assembly.is_new(@pool, id)
+
+  record = @ledger.open(edit @pool, id)
+  proof stay_sound(old self, self, id)
+  record
+}
+
+// Checks a fragment, fills its holes, and charges for any block that this takes.
+inline fn State.admit(
+  edit self,
+  record: BlockId,
+  edit assembly: Assembly,
+  fragment: Fragment,
+  start: ProofOnly<State>,
+) -> Verdict {
+  spec earlier = (old assembly).received
+
+  proved require @is_working_on(record, start) and @is_charged_exactly(record)
+  proved require identical(@pool.partials[record].assembly, some(assembly))
+    and assembly.is_settled(@pool)
+  proved require @pool.used + (if assembly.has_slot() { 0 } else { 1 })
+    <= start.pool.used + spare_blocks
+  claim @is_working_on(record, start) and @is_charged_exactly(record)
+  claim @pool.partials[record].id == (old @pool).partials[record].id
+  claim identical(@pool.partials[record].assembly, some(assembly))
+  claim (result is :conflicting_lengths) == earlier.disputes_length(fragment)
+  claim if result is not :conflicting_lengths {
+    (result is :conflicting_bytes) == earlier.disputes_bytes(fragment)
+  }
+
+  claim if result is :complete | :incomplete {
+    identical(assembly.received, earlier.plus(fragment))
+      and assembly.awaits(@pool, fragment)
+      and (result is :complete) == assembly.received.is_whole()
+  }
+
+  proof @ledger.covers(@pool, record)
+  used_before = @pool.used
+  verdict = assembly.admit(edit @pool, fragment)
+  @ledger.update(edit @pool, record, assembly, @pool.used - used_before)
+  proof stay_sound(old self, self, assembly.id)
+  verdict
+}
+
+// Makes room for an admitted fragment's bytes, and stores them. They're charged first, so that a
+// sender can't push others out with the very fragment that takes it over its share.
+fn State.hold(
+  edit self,
+  record: BlockId,
+  take assembly: Assembly,
+  fragment: Fragment,
+  report: fn(Abandoned),
+  start: ProofOnly<State>,
+) -> Outcome {
+  spec id = (old @pool).partials[record].id
+
+  proved require @is_working_on(record, start) and @is_charged_exactly(record)
+  proved require identical(@pool.partials[record].assembly, some(assembly))
+    and assembly.awaits(@pool, fragment)
+  claim @is_sound() and @has_same_settings(start) and @made_room_fairly(start, id)
+  claim match result {
+    :incomplete => identical(status_of(@entry(id)), :partial(assembly.received))
+      and @is_stale(id) == start.is_stale(id)
+      and not @reports.has(id)
+    :discarded => @entry(id) is none and @reports.get(id) is some(:over_share | :too_large)
+    :delivered(_) => false
+  }
+
+  claim if start.pool.used + spare_blocks + most_blocks_for(fragment.payload.size) <= @capacity {
+    result is :incomplete and @keeps_others(start, id)
+  }
+
+  proof @ledger.covers(@pool, record)
+  @ledger.update(edit @pool, record, assembly, assembly.blocks_needed(@pool, fragment))
+  proof stay_sound(old self, self, id)
+  proof @ledger.covers(@pool, record)
+
+  // Even alone in the pool, it would have to leave a block for its sender's account.
+  if @pool.partial(record).blocks >= @capacity {
+    @abandon(record, :too_large, report, proof_only(id))
+    return :discarded
+  }
+
+  if not @make_room(record, report, start) { return :discarded }
+  spec roomy = self
+  assembly.store(edit @pool, fragment)
+  @ledger.update(edit @pool, record, assembly, 0)
+  proof stay_sound(roomy, self, id)
+  :incomplete
+}
+
+// Abandons datagrams until all that's charged fits. Returns false if this one was among them.
+fn State.make_room(
+  edit self,
+  record: BlockId,
+  report: fn(Abandoned),
+  start: ProofOnly<State>,
+) -> Bool {
+  spec growing = (old @pool).partials[record]
+  spec id = growing.id
+
+  proved require @is_working_on(record, start)
+    and growing.blocks < @capacity
+    and growing.assembly is not none
+  claim @has_same_settings(start) and @made_room_fairly(start, id)
+  claim if old @ledger.blocks <= @capacity { result and @keeps_others(start, id) }
+  claim if result {
+    @is_sound_but_for(id) and @still_has(record, old self) and @ledger.blocks <= @capacity
+  } else {
+    @is_sound() and @entry(id) is none and @reports.get(id) == :over_share
+  }
+
+  while @ledger.blocks > @capacity {
+    invariant @has_same_settings(start) and @is_sound_but_for(id) and @still_has(record, old self)
+    invariant @made_room_fairly(start, id) and @ledger.blocks_without(@pool, growing) <= @capacity
+    invariant if old @ledger.blocks <= @capacity {
+      @ledger.blocks <= @capacity and @keeps_others(start, id)
+    }
+
+    decreases @ledger.blocks
+
+    victim = @ledger.choose_victim(@pool, record)
+    spec full = self
+    spec lost = @pool.partials[victim.record]
+    spec reason = if victim.is_over_share { Reason.over_share } else { :pool_full }
+    proof @ledger.covers(@pool, victim.record)
+    @abandon(
+      victim.record,
+      if victim.is_over_share { :over_share } else { :pool_full },
+      report,
+      proof_only(id),
+    )
+    proof stays_fair(start, full, self, id, lost.id, reason)
+    if victim.record == record { return false }
+  }
+
+  true
+}
+
+// Leaves a tombstone. Without one, a second copy of the bad fragment could start the datagram
+// again, and the good fragments that are still on their way would finish it.
+fn State.discard(
+  edit self,
+  record: BlockId,
+  reason: Reason,
+  report: fn(Abandoned),
+  start: ProofOnly<State>,
+) -> Outcome {
+  spec id = (old @pool).partials[record].id
+
+  proved require @is_working_on(record, start)
+    and @is_charged_exactly(record)
+    and start.entry(id) is not none
+  proved require @pool.partials[record].assembly is not none
+  claim result is :discarded
+    and @is_sound()
+    and @has_same_settings(start)
+    and @keeps_others(start, id)
+  claim status_of(@entry(id)) is :discarded
+    and @is_stale(id) == start.is_stale(id)
+    and @reports.get(id) == reason
+
+  partial = copy @pool.partial(record)
+  assembly = partial.assembly else panic("a datagram is only discarded once")
+  proof @ledger.covers(@pool, record)
+  proof start.ledger.covers(start.pool, record)
+  assembly.free(edit @pool)
+  @ledger.update(edit @pool, record, none, 1 - partial.blocks)
+  @tell(partial.id, reason, report)
+  proof stay_sound(old self, self, id)
+  :discarded
+}
+
+// Frees a datagram that's complete.
+fn State.close(edit self, record: BlockId, start: ProofOnly<State>) {
+  spec id = (old @pool).partials[record].id
+
+  proved require @is_working_on(record, start) and @is_charged_exactly(record)
+  claim @is_sound() and @has_same_settings(start) and @keeps_others(start, id)
+  claim @entry(id) is none and not @reports.has(id)
+
+  @ledger.close(edit @pool, record)
+  proof stay_sound(old self, self, id)
+}
+
+fn State.time_out(edit self, report: fn(Abandoned)) {
+  proved require @is_sound() and @reports.is_empty()
+  claim @is_sound() and @capacity == old @capacity and @ledger.share == old @ledger.share
+  claim every id: DatagramId {
+    if (old self).is_stale(id) { @loses(old self, id, :timed_out) } else { @keeps(old self, id) }
+  }
+
+  claim every id: DatagramId { @entry(id) is none or @is_stale(id) }
+
+  while @ledger.first_stale(@pool) is some(record) {
+    invariant @is_sound() and @has_same_settings(old self)
+    invariant every id: DatagramId {
+      @keeps(old self, id) or ((old self).is_stale(id) and @loses(old self, id, :timed_out))
+    }
+
+    decreases @ledger.blocks
+
+    proof @ledger.covers(@pool, record)
+    @abandon(record, :timed_out, report, proof_only(@pool.partials[record].id))
+  }
+
+  @ledger.begin_period(proof_only(@pool))
+}
+
+// Every datagram that's lost for room or for its age goes through here. `growing` is the one that
+// may be out of step with the pool.
+fn State.abandon(
+  edit self,
+  record: BlockId,
+  reason: Reason,
+  report: fn(Abandoned),
+  growing: ProofOnly<DatagramId>,
+) {
+  spec was = old self
+  spec lost = was.pool.partials[record]
+
+  proved require @is_sound_but_for(growing) and @can_free(record) and not @reports.has(lost.id)
+
+  // The reason is true at the moment of each loss. So nobody within their share loses a datagram
+  // for room while anyone is over theirs, unless it could never have fit.
+  proved require match reason {
+    :over_share => @ledger.blocks > @capacity and @is_over_share(lost.id.sender)
+    :pool_full => @ledger.blocks > @capacity and every sender: u32 { not @is_over_share(sender) }
+    :too_large => lost.blocks + 1 > @capacity
+    :timed_out => @is_stale(lost.id)
+    :conflicting_bytes | :conflicting_lengths => false
+  }
+
+  claim @is_sound_but_for(if lost.id == growing { none } else { some(growing) })
+    and @lost_only(was, lost.id, reason)
+  claim @ledger.blocks == was.ledger.blocks_without(was.pool, lost)
+  claim @pool.used - @ledger.blocks
+    == was.pool.used - was.ledger.blocks + lost.blocks - lost.blocks_held()
+
+  proof @ledger.covers(@pool, record)
+  partial = copy @pool.partial(record)
+  @ledger.close(edit @pool, record)
+
+  // A tombstone's datagram was reported when it was discarded.
+  if partial.assembly is not none { @tell(partial.id, reason, report) }
+}
+
+// Every report goes through here, and no call reports a datagram twice.
+inline fn State.tell(edit self, id: DatagramId, reason: Reason, report: fn(Abandoned)) {
+  proved require not @reports.has(id)
+  claim identical(self, State { ..old self, reports: (old @reports).with_entry(id, reason) })
+
+  report(Abandoned { id, reason })
+  @reports = proof_only(@reports.with_entry(id, reason))
+}
+
+// This only changes what proofs know.
+inline fn State.forget_reports(edit self) { @reports = proof_only(SpecMap()) }
