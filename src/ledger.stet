@@ -189,7 +189,7 @@ pub spec fn Partial.blocks_held(self) -> Int {
 
 // Saves a datagram's assembly, and charges it and its sender for more blocks. A negative number is
 // a refund.
-pub inline fn Ledger.update(
+pub fn Ledger.update(
   edit self,
   edit pool: Pool,
   record: BlockId,

@@ -244,7 +244,7 @@ proof fn absent_after_adding(
   from: Int,
   to: Int,
 ) {
-  require not tree.has(place)
+  require 0 <= place.0 <= max_height and 0 <= place.1 < 1 << 23 and not tree.has(place)
   decreases to - from
   claim absent(tree.with_entry(place, block), level, from, to)
     == absent(tree, level, from, to) - if place.0 == level and from <= place.1 < to { 1 } else { 0 }
