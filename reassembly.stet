@@ -127,6 +127,15 @@ pub fn Reassembler.receive(edit self, fragment: Fragment, report: fn(Abandoned))
     }
   }
 
+  // Nor does this fragment's sender, if it's surely still within its share with the fragment.
+  claim if was.bytes_of(id.sender) + most_bytes_for(fragment) <= @share() {
+    @reported(id) != :over_share and every other: DatagramId {
+      if other != id and other.sender == id.sender and not @keeps(was, other) {
+        @loses(was, other, :pool_full) and every sender: u32 { not @is_over_share(sender) }
+      }
+    }
+  }
+
   // Nothing is lost for room while there's room.
   claim if was.has_room_for(fragment) or result is :delivered(_) or disagrees or is_refused {
     @reported(id) is not some(:over_share | :too_large)
@@ -205,7 +214,7 @@ pub fn Reassembler.used(self) -> Size {
 // Returns how many bytes of the pool count toward a sender's share.
 pub fn Reassembler.used_by(self, sender: u32) -> Size {
   claim never panics
-  claim (result > @share()) == @is_over_share(sender) and result <= @bytes_used()
+  claim result == @bytes_of(sender) and result <= @bytes_used()
   claim if every id: DatagramId { id.sender != sender or @status(id) is :unknown } { result == 0 }
 
   proof @state.ledger.charges_only_for_records(@state.pool)
@@ -247,9 +256,14 @@ pub spec fn Reassembler.loses(self, was: Reassembler, id: DatagramId, reason: Re
 pub spec fn Reassembler.pool_size(self) -> Int { @state.capacity * block_size }
 pub spec fn Reassembler.share(self) -> Int { @state.ledger.share * block_size }
 pub spec fn Reassembler.bytes_used(self) -> Int { @state.pool.used * block_size }
-pub spec fn Reassembler.is_over_share(self, sender: u32) -> Bool { @state.is_over_share(sender) }
+pub spec fn Reassembler.bytes_of(self, sender: u32) -> Int { @state.blocks_of(sender) * block_size }
+pub spec fn Reassembler.is_over_share(self, sender: u32) -> Bool { @bytes_of(sender) > @share() }
 
-// There's surely room, even for the indexes and records that the fragment may need.
 pub spec fn Reassembler.has_room_for(self, fragment: Fragment) -> Bool {
-  @bytes_used() + fragment.payload.size + fragment.payload.size / 16 + (6 << 10) <= @pool_size()
+  @bytes_used() + most_bytes_for(fragment) <= @pool_size()
+}
+
+// No fragment takes more of the pool than this, with all the indexes and records that it may need.
+pub spec fn most_bytes_for(fragment: Fragment) -> Int {
+  fragment.payload.size + fragment.payload.size / 16 + (6 << 10)
 }

@@ -87,6 +87,11 @@ fn State.hold(
     :delivered(_) => false
   }
 
+  claim if start.blocks_of(id.sender) + spare_blocks + most_blocks_for(fragment.payload.size)
+      <= @ledger.share {
+    @spared_sender(start, id)
+  }
+
   claim if start.pool.used + spare_blocks + most_blocks_for(fragment.payload.size) <= @capacity {
     result is :incomplete and @keeps_others(start, id)
   }
@@ -124,6 +129,7 @@ fn State.make_room(
     and growing.blocks < @capacity
     and growing.assembly is not none
   claim @has_same_settings(start) and @made_room_fairly(start, id)
+  claim if not (old self).is_over_share(id.sender) { @spared_sender(start, id) }
   claim if old @ledger.blocks <= @capacity { result and @keeps_others(start, id) }
   claim if result {
     @is_sound_but_for(id) and @still_has(record, old self) and @ledger.blocks <= @capacity
@@ -134,6 +140,8 @@ fn State.make_room(
   while @ledger.blocks > @capacity {
     invariant @has_same_settings(start) and @is_sound_but_for(id) and @still_has(record, old self)
     invariant @made_room_fairly(start, id) and @ledger.blocks_without(@pool, growing) <= @capacity
+    invariant (old self).is_over_share(id.sender)
+      or (@spared_sender(start, id) and not @is_over_share(id.sender))
     invariant if old @ledger.blocks <= @capacity {
       @ledger.blocks <= @capacity and @keeps_others(start, id)
     }

@@ -12,9 +12,9 @@ spec fn State.is_stale(self, id: DatagramId) -> Bool {
   @entry(id) is some(partial) and partial.opened_in != @ledger.period
 }
 
-spec fn State.is_over_share(self, sender: u32) -> Bool {
-  @ledger.blocks_of(@pool, sender) > @ledger.share
-}
+spec fn State.blocks_of(self, sender: u32) -> Int { @ledger.blocks_of(@pool, sender) }
+
+spec fn State.is_over_share(self, sender: u32) -> Bool { @blocks_of(sender) > @ledger.share }
 
 // Each block that's in use is charged for, and they all fit.
 spec fn State.is_sound(self) -> Bool {
@@ -63,9 +63,10 @@ spec fn State.is_working_on(self, record: BlockId, start: State) -> Bool {
     and @reports.is_empty()
     and @keeps_others(start, partial.id)
     and (every sender: u32 {
-      sender == partial.id.sender
-        or @ledger.blocks_of(@pool, sender) == start.ledger.blocks_of(start.pool, sender)
+      sender == partial.id.sender or @blocks_of(sender) == start.blocks_of(sender)
     })
+    and @blocks_of(partial.id.sender) - start.blocks_of(partial.id.sender)
+      == @ledger.blocks - start.ledger.blocks
     and @pool.used <= start.pool.used + spare_blocks
     and @ledger.blocks - partial.blocks == @pool.used - partial.blocks_held()
     and @ledger.blocks_without(@pool, partial) <= start.ledger.blocks
@@ -116,8 +117,7 @@ spec fn State.lost_only(self, was: State, id: DatagramId, reason: Reason) -> Boo
 // only did so once nobody was over.
 spec fn State.made_room_fairly(self, start: State, id: DatagramId) -> Bool {
   (every sender: u32 {
-    sender == id.sender
-      or @ledger.blocks_of(@pool, sender) <= start.ledger.blocks_of(start.pool, sender)
+    sender == id.sender or @blocks_of(sender) <= start.blocks_of(sender)
   })
     and every other: DatagramId {
       other == id
@@ -126,6 +126,16 @@ spec fn State.made_room_fairly(self, start: State, id: DatagramId) -> Bool {
           and (other.sender == id.sender or start.is_over_share(other.sender)))
         or (@loses(start, other, :pool_full) and not @ledger.is_anyone_over(@pool))
     }
+}
+
+// The sender that needed the room has lost nothing for being over its share.
+spec fn State.spared_sender(self, start: State, id: DatagramId) -> Bool {
+  @reports.get(id) != :over_share and every other: DatagramId {
+    if other != id and other.sender == id.sender {
+      @keeps(start, other)
+        or (@loses(start, other, :pool_full) and not @ledger.is_anyone_over(@pool))
+    }
+  }
 }
 
 proof fn State.begins(self, start: State, record: BlockId) {
@@ -160,4 +170,7 @@ proof fn stays_fair(
     or (reason is :pool_full and not was.ledger.is_anyone_over(was.pool))
   require was.has_same_settings(start)
   claim now.made_room_fairly(start, id)
+  claim if was.spared_sender(start, id) and not was.is_over_share(id.sender) {
+    now.spared_sender(start, id) and not now.is_over_share(id.sender)
+  }
 }
