@@ -1,6 +1,6 @@
 // Laws about several calls. This file is only here for its proofs, and users can't import it.
 import cost
-import ./reassembly { Outcome, Reassembler }
+import ./reassembly { DatagramId, Outcome, Reassembler, Received }
 import ./src/fragments { Fragment, Invalid, Mtu }
 
 // Decoding a packet gives back the fragment that was encoded.
@@ -79,4 +79,81 @@ pub fn sweeps_safely(edit receiver: Reassembler) {
   claim never allocates
 
   receiver.sweep(_ => {})
+}
+
+// If the fragments with one id are all true parts of a datagram, nothing else is ever delivered
+// under that id, and it's never discarded for a disagreement. They may be split, shuffled or
+// repeated in any way, among any other traffic and any sweeps.
+pub fn only_the_original(
+  edit receiver: Reassembler,
+  id: DatagramId,
+  original: [u8],
+  traffic: [Fragment?],
+) -> Bool {
+  spec is_honest = (old receiver).status(id) is :unknown and every event in traffic {
+    if event is some(fragment) and fragment.id == id { is_part_of(fragment, original) }
+  }
+
+  claim if is_honest { result and receiver.status(id) is not :discarded }
+
+  for event in traffic {
+    invariant if is_honest {
+      receiver.status(id) is not :discarded
+        and agrees_with(receiver.status(id).received(), original)
+    }
+
+    fragment = event else {
+      receiver.sweep(_ => {})
+      continue
+    }
+
+    outcome = receiver.receive(fragment, _ => {})
+    if fragment.id == id and outcome is :delivered(datagram) and datagram != original {
+      return false
+    }
+  }
+
+  true
+}
+
+// Once a fragment is held, another that has a different byte at any of its offsets discards the
+// datagram, and so no third can finish it.
+pub fn disagreement_discards(
+  edit receiver: Reassembler,
+  first: Fragment,
+  second: Fragment,
+  third: Fragment,
+) -> Bool {
+  claim if first.id == second.id == third.id and any i in 0..first.payload.size {
+    second.payload.get(first.offset + i - second.offset) is some(byte) and byte != first.payload[i]
+  } {
+    result
+  }
+
+  if receiver.receive(first, _ => {}) is not :incomplete { return true }
+  receiver.receive(second, _ => {}) is :discarded and receiver.receive(third, _ => {}) is :discarded
+}
+
+// Two sweeps give the whole pool back, whatever was in it.
+pub fn used_after_two_sweeps(edit receiver: Reassembler) -> Size {
+  claim result == 0
+
+  receiver.sweep(_ => {})
+  receiver.sweep(_ => {})
+  receiver.used()
+}
+
+spec fn is_part_of(fragment: Fragment, datagram: [u8]) -> Bool {
+  end = fragment.offset + fragment.payload.size
+  end <= datagram.size
+    and fragment.payload == datagram[fragment.offset..end]
+    and (end == datagram.size or not fragment.is_last)
+}
+
+spec fn agrees_with(received: Received, datagram: [u8]) -> Bool {
+  received.reach <= datagram.size
+    and (received.reach == datagram.size or not received.has_end)
+    and every offset: Int {
+      if received.bytes.has(offset) { received.bytes.get(offset) == datagram.get(offset) }
+    }
 }
