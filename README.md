@@ -77,18 +77,52 @@ These times are from bench/main.stet, on one core, with a 64 MiB pool:
 | 4 MB as single bytes, which leaves a million holes | 870 ns | |
 
 ## What's proved
-- Every piece of a split fits the link and says truly where its bytes belong, and the pieces, end to
-  end, are the original.
-- Decoding a packet gives back the fragment that was encoded, and no packet can make `decode` panic.
-- The check on lengths accepts a fragment exactly when some length fits both it and what was known.
-- The routines that find, check, store and free partial datagrams never use the heap. A delivered
-  datagram is a new list.
+These hold for any fragments, at any offsets, from any number of senders, and for any pool size,
+share and secret. The claims are in reassembly.stet and proved.stet, and src/received.stet says what
+they mean by a whole datagram and a disagreement.
+
+- **Delivery.** A datagram is delivered exactly when its end and every byte have arrived without a
+  disagreement, and it's those bytes. What arrived before a datagram was abandoned doesn't count. If
+  all its fragments are true, it's the original, however they were split, shuffled or repeated.
+- **Disagreement.** A fragment that disagrees with what's held, on a byte or on the end, discards the
+  whole datagram. Later fragments are refused until a sweep or a lack of room removes the tombstone.
+- **Shares.** At the moment that a datagram is abandoned to make room, the pool is really full, and
+  either its sender is over its share or nobody is. The arriving fragment counts toward both. So a
+  sender that's within its share loses nothing for room in a call that leaves anyone over theirs.
+- **Losses.** A datagram is either left as it was or lost whole. Each loss is reported once, with a
+  reason that's true, and nothing else is reported. Nothing is lost for room while the pool has space
+  for the fragment's bytes, a sixteenth more and 6 KiB. A sweep takes exactly the datagrams that were
+  there at the previous one.
+- **The pool.** `used()` is the true count of its blocks, and never passes `pool_size`. A sender is
+  charged for just the blocks that it has. All are given back when their datagrams leave, and two
+  sweeps empty the pool. During `receive`, it may use the three spare blocks that `new` sets aside.
+- **No crash.** No packet can make `decode` or `receive` panic or loop forever, and nor can `sweep`.
+  `holes`, `used` and `used_by` can't panic, and `new` only does if the secret isn't 16 bytes.
+- **No heap.** `sweep` never uses the heap, and `receive` only does in a call that delivers.
+- **Holes.** `holes` lists exactly the runs of missing bytes, in order.
+- **Splitting.** Every piece fits the link and says truly where its bytes belong, and the pieces, end
+  to end, are the original. Decoding a packet gives back the fragment that was encoded.
+
+### Where the proofs stop
+- The claims on crashes and the heap are for a `report` that does nothing. Yours may panic or
+  allocate. They assume that memory doesn't run out for `new`, `holes` or a delivered datagram, and
+  that the stack has room for the one recursion, which is at most six calls deep.
+- The claims on reports are about a proof-only record that `State.tell` keeps. That it also calls
+  your `report` is only tested.
+- That `receive` doesn't use the heap rests on Stet's model of memory.
+
+A program that imports the package proves the inner claims again, which takes some seconds once.
+test/importer.sh checks that it can, with the example above.
 
 ## What's only tested
-Rebuilding isn't proved: that a datagram is delivered only when every byte is present, that a
-disagreement discards it, who loses when room runs out, that each loss is reported, and that the pool
-never overfills or leaks. tests/ checks those on generated traffic, both directly and against a plain
-version. test/scale.stet runs 10,000 datagrams at once, and slow/largest.stet the largest datagram.
+- Which datagram goes, among those that the rule on shares allows: the oldest first, and the sender
+  that went over first. Also that the one which needs the room is passed over when its sender has
+  another.
+- The exact number of blocks that a datagram takes, and that a repeated fragment needs no room.
+- The header's layout, that `decode` refuses a packet that's cut short, and that a split makes the
+  fewest pieces.
 
-That `receive` never panics is only tested too. Its indexes, its sums and the kind of each block that
-it uses are checked at run time.
+tests/ compares outcomes, holes, reports and charges with a plain version, on ordinary and forged
+traffic, at offsets up to the largest, and with up to 257 senders. test/scale.stet runs 10,000
+datagrams at once and half a million holes, and slow/largest.stet the largest datagram. Speed is only
+measured, by bench/main.stet.

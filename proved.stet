@@ -1,4 +1,5 @@
-// Laws about several calls. This file is only here for its proofs, and users can't import it.
+// Laws about several calls, or about calls with a callback that does nothing. This file is only
+// here for its proofs, and users can't import it.
 import cost
 import ./reassembly { DatagramId, Outcome, Reassembler, Received }
 import ./src/fragments { Fragment, Invalid, Mtu }
