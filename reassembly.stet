@@ -156,7 +156,6 @@ pub fn Reassembler.receive(edit self, fragment: Fragment, report: fn(Abandoned))
     :conflicting_bytes => @state.discard(record, :conflicting_bytes, report, proof_only(start))
     :conflicting_lengths => @state.discard(record, :conflicting_lengths, report, proof_only(start))
     :complete => {
-      prove not earlier.disputes_length(fragment)
       datagram = assembly.finish(@state.pool, fragment)
       @state.close(record, proof_only(start))
       :delivered(datagram)

@@ -70,8 +70,6 @@ pub fn HoleList.is_empty(self) -> Bool { @root is none }
 pub proof fn HoleList.is_empty_when_none_missing(self, holding: Holding) {
   require @is_valid(holding)
   claim @is_empty() == every offset: Int { not @is_missing(offset) }
-
-  if @root is some(root) { prove @is_missing(@model.nodes[root].start) }
 }
 
 // Marks the first missing run of bytes in start..end as present, and returns it. This may allocate
@@ -176,7 +174,8 @@ pub fn HoleList.list(self, pool: Pool) -> List<Hole> {
   loop {
     spec done = holes.last()?.end else 0
 
-    invariant @is_listed_by(holes, done) and holes.size <= done
+    // The holes before `done` are listed, and the walk has the rest.
+    invariant @is_listed_by(holes, done)
     invariant @model.is_walk(ancestors, next, done)
     decreases max_datagram_size - done
 
@@ -204,8 +203,6 @@ pub fn HoleList.free(self, edit pool: Pool) {
   spec var left = @blocks.size
   while next is some(block) {
     invariant 0 <= left <= @blocks.size and next == @blocks.get(left - 1)
-    invariant pool.changed_only(old pool, @owner)
-      and pool.used == old pool.used - (@blocks.size - left)
     invariant every i in 0..left {
       older_in(pool.holding(@owner), @blocks[i]) == some(@blocks.get(i - 1))
     }
@@ -350,7 +347,6 @@ fn HoleList.remove_root(edit self, edit pool: Pool, id: HoleId) {
   if removed.children[before] is some(earlier) {
     previous = @splay(edit pool, earlier, removed.start, proof_only(lower))
     spec splayed = @model
-    proof splayed.opens(previous, lower)
     @link(edit pool, previous, after, removed.children[after])
     proof children_stay(splayed, @model, previous, lower)
     proof tree_stays(old @model, @model, removed.children[after], upper)
@@ -359,11 +355,9 @@ fn HoleList.remove_root(edit self, edit pool: Pool, id: HoleId) {
       upper,
       everything().beside(@model.span(previous), after),
     )
-    proof @model.closes(previous, everything())
     @root = previous
   } else {
     proof tree_stays(old @model, @model, removed.children[after], upper)
-    proof @model.widens(removed.children[after], upper, everything())
     @root = removed.children[after]
   }
 }
@@ -405,7 +399,6 @@ fn HoleList.raise_first_ending_after(edit self, edit pool: Pool, offset: Offset)
       everything().beside(splayed.span(nearest), before),
     )
     @model.closes(nearest, everything().beside(@model.span(next), before))
-    @model.closes(next, everything())
   }
 
   @root = next
@@ -435,7 +428,6 @@ fn HoleList.splay(
 
   var sides: [Gathered?; 2] = [none; 2], top = root
   spec var rest = span
-  proof @model.opens(top, rest)
   while side_of(@node(pool, top), offset) is some(ahead) {
     invariant @keeps_blocks(pool, old self, old pool) and @model.is_rearranged(old @model, span)
     invariant @model.is_divided(span, sides[before], top, sides[after], rest)
@@ -446,7 +438,6 @@ fn HoleList.splay(
 
     proof @model.opens(top, rest)
     var child = @node(pool, top).children[ahead] else break
-    proof @model.opens(child, rest.beside(@model.span(top), ahead))
     if side_of(@node(pool, child), offset) == ahead {
       spec unrotated = @model
       @rotate(edit pool, top, child, ahead, proof_only(rest))
@@ -467,11 +458,12 @@ fn HoleList.splay(
 
     spec rest = rest.beside(passed.span(top), ahead)
     top = child
-    proof @model.opens(top, rest)
   }
 
   spec divided = @model
   proof divided.opens(top, rest)
+
+  // The walk stopped in the hole that has the offset, or at one with no child toward it.
   prove divided.is_nearest(top, offset, span)
   @attach(edit pool, top, before, sides[before], proof_only(span), proof_only(rest))
   spec half = @model
@@ -518,7 +510,6 @@ inline fn HoleList.rotate(
     children_stay(was, @model, child, ahead)
     tree_stays(was, @model, was.nodes[top].children[1 - side], span.beside(was.span(top), 1 - side))
     @model.closes(top, span.beside(was.span(child), 1 - side))
-    @model.closes(child, span)
   }
 }
 
@@ -545,7 +536,6 @@ inline fn HoleList.gather(
 
   spec was = @model
   spec step = rest.beside(rest.beside(was.span(top), ahead), 1 - ahead)
-  proof was.starts_spine(top, ahead, rest)
   gathered = passed else return Gathered { root: top, tip: top }
   proof was.holds_tip(gathered.root, gathered.tip, ahead, behind)
   @link(edit pool, gathered.tip, ahead, top)

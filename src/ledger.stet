@@ -265,7 +265,6 @@ pub fn Ledger.first_stale(self, pool: Pool) -> BlockId? {
     }
   }
 
-  proof @partials.first_is_earliest(pool.links_of(:all_partials))
   oldest = try @partials.first
   if pool.partial(oldest).opened_in != @period { oldest } else { none }
 }
@@ -329,8 +328,6 @@ fn Ledger.add(edit self, edit pool: Pool, partial: Partial) -> BlockId {
   )
   prove @is_indexed(pool)
   prove are_in_accounts(pool.accounts, pool.partials, pool.links_of(:own_partials), none)
-  prove @is_queued(pool, none)
-  prove @is_balanced(pool)
   record
 }
 

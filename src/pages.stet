@@ -69,7 +69,6 @@ pub fn Pages.blocks_needed(self, pool: Pool, start: Offset, end: Offset) -> Size
   var first = start / block_size, last = (end - 1) / block_size, needed = 0
   for level in 0..max(Int(@height), height_for(last)) + 1 {
     invariant first == ancestor(goal.first, level) and last == ancestor(goal.last, level)
-    invariant 0 <= first <= last < 1 << 23 and 0 <= needed <= level << 24
     invariant needed == lacking_below(@tree, goal, level)
 
     spec below = needed
@@ -108,7 +107,6 @@ pub fn Pages.write(edit self, edit pool: Pool, start: Offset, bytes: [u8]) {
   var at = start
   while at < end {
     invariant start <= at <= end and (at == start or at == end or at % block_size == 0)
-    invariant @root is not none and @height == goal.top and @has_spine(goal)
     invariant @spent(pool, old self, old pool, goal)
     invariant @has_written(pool.holding(@owner), old self, before, start, bytes, at)
     invariant every number in goal.first..goal.last + 1 {
@@ -140,7 +138,7 @@ pub fn Pages.has_bytes(self, pool: Pool, start: Offset, bytes: [u8]) -> Bool {
 
   var done = 0
   while done < bytes.size {
-    invariant 0 <= done <= bytes.size
+    // The bytes so far are the same.
     invariant every at in start..start + done { @byte_at(holding, at) == bytes[at - start] }
     decreases bytes.size - done
 
@@ -165,8 +163,6 @@ pub fn Pages.read(self, pool: Pool, start: Offset, end: Offset, edit out: List<u
   var at = start
   while at < end {
     invariant start <= at <= end and out.size == base + at - start
-    invariant every i in 0..base { out[i] == (old out)[i] }
-    invariant every i in base..out.size { @byte_at(holding, start + i - base) == out[i] }
     decreases end - at
 
     run = @run(pool, at, end)
@@ -212,7 +208,7 @@ fn height_for(page_number: Int) -> Int {
 // The number of the block that's some levels above this one.
 inline fn number_above(number: Int, levels: Int) -> Int {
   proved require number >= 0 and 0 <= levels <= max_height
-  claim result == ancestor(number, levels) by { cases levels }
+  claim result == ancestor(number, levels)
 
   number >> (levels * index_bits)
 }
@@ -237,7 +233,6 @@ fn Pages.find(self, pool: Pool, level: Int, number: Int) -> BlockId? {
   for levels_above in reverse 1..depth + 1 {
     invariant @tree.get((level + levels_above - 1, ancestor(number, levels_above - 1))) == block
 
-    proof has_ancestor(@tree, @root, @height, (level, number), level + levels_above - 1)
     block = try pool.entry(block, entry_for(number, levels_above), @owner)
   }
 
@@ -255,7 +250,6 @@ fn Pages.grow(edit self, edit pool: Pool, height: Int, goal: ProofOnly<Goal>) {
   proof top_is_root(goal.last, height)
   proof ancestors_in_order(goal.first, goal.last, height)
   while @root is none or @height < height {
-    invariant @keeps_bytes(pool.holding(@owner), old self, (old pool).holding(@owner))
     invariant @spent(pool, old self, old pool, goal) and @has_spine(goal)
     invariant if old @root is none {
       @root is none or @height == height
@@ -296,10 +290,8 @@ fn Pages.find_or_add_page(
   claim @tree.get((0, number)) == result
 
   proof top_is_root(goal.last, @height)
-  proof ancestors_in_order(number, goal.last, @height)
   var block = @root else panic("the tree has been grown")
   for level in reverse 1..Int(@height) + 1 {
-    invariant @keeps_bytes(pool.holding(@owner), old self, (old pool).holding(@owner))
     invariant @spent(pool, old self, old pool, goal)
       and @root == old @root
       and @height == old @height
@@ -381,7 +373,6 @@ fn Pages.free_tree(
   if level > 0 {
     for entry in 0..index_size {
       invariant pool.changed_only(old pool, @owner) and is_stored(pool.holding(@owner), @tree, left)
-      invariant pool.used - left.size() == old pool.used - (old left).size()
       invariant every place: Place {
         left.has(place)
           == ((old left).has(place) and not is_under_entries(place, level, number, entry))
@@ -400,7 +391,6 @@ fn Pages.free_tree(
     }
   }
 
-  prove left.has((level, number))
   pool.free(block, @owner)
   left = proof_only(left.without((level, number)))
 }

@@ -118,14 +118,7 @@ pub fn Pool.new(size: u32) -> Pool {
   claim every kind: Kind { result.links_of(kind).is_empty() }
 
   var blocks = List.filled(size, Block.free(none))
-  for number in 1..size {
-    invariant blocks.size == size
-    invariant every i in 0..size {
-      blocks[i] is :free(next) and next == if i < number - 1 { BlockId.of(i + 1) } else { none }
-    }
-
-    blocks[number - 1] = :free(BlockId(number))
-  }
+  for number in 1..size { blocks[number - 1] = :free(BlockId(number)) }
 
   Pool {
     blocks,

@@ -55,7 +55,6 @@ inline fn State.admit(
       and (result is :complete) == assembly.received.is_whole()
   }
 
-  proof @ledger.covers(@pool, record)
   used_before = @pool.used
   verdict = assembly.admit(edit @pool, fragment)
   @ledger.update(edit @pool, record, assembly, @pool.used - used_before)
@@ -96,7 +95,6 @@ fn State.hold(
     result is :incomplete and @keeps_others(start, id)
   }
 
-  proof @ledger.covers(@pool, record)
   @ledger.update(edit @pool, record, assembly, assembly.blocks_needed(@pool, fragment))
   proof stay_sound(old self, self, id)
   proof @ledger.covers(@pool, record)
@@ -152,7 +150,6 @@ fn State.make_room(
     spec full = self
     spec lost = @pool.partials[victim.record]
     spec reason = if victim.is_over_share { Reason.over_share } else { :pool_full }
-    proof @ledger.covers(@pool, victim.record)
     @abandon(
       victim.record,
       if victim.is_over_share { :over_share } else { :pool_full },
@@ -191,8 +188,6 @@ fn State.discard(
 
   partial = copy @pool.partial(record)
   assembly = partial.assembly else panic("a datagram is only discarded once")
-  proof @ledger.covers(@pool, record)
-  proof start.ledger.covers(start.pool, record)
   assembly.free(edit @pool)
   @ledger.update(edit @pool, record, none, 1 - partial.blocks)
   @tell(partial.id, reason, report)
@@ -209,7 +204,6 @@ fn State.close(edit self, record: BlockId, start: ProofOnly<State>) {
   claim @entry(id) is none and not @reports.has(id)
 
   @ledger.close(edit @pool, record)
-  proof stay_sound(old self, self, id)
 }
 
 fn State.time_out(edit self, report: fn(Abandoned)) {

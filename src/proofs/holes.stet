@@ -260,7 +260,6 @@ proof fn Model.widens(self, tree: HoleId?, span: Span, wider: Span) {
   claim @is_tree(tree, wider)
 
   if tree is some(id) {
-    @opens(id, span)
     @widens(
       @nodes[id].children[before],
       span.beside(@span(id), before),
@@ -280,7 +279,6 @@ proof fn tree_stays(was: Model, now: Model, tree: HoleId?, span: Span) {
   claim now.is_tree(tree, span)
 
   if tree is some(id) {
-    was.opens(id, span)
     tree_stays(was, now, was.nodes[id].children[before], span.beside(was.span(id), before))
     tree_stays(was, now, was.nodes[id].children[after], span.beside(was.span(id), after))
   }
@@ -294,15 +292,9 @@ proof fn children_stay(was: Model, now: Model, id: HoleId, span: Span) {
 
   was.opens(id, span)
   tree_stays(was, now, was.nodes[id].children[before], span.beside(was.span(id), before))
+
+  // The other side is the same.
   tree_stays(was, now, was.nodes[id].children[after], span.beside(was.span(id), after))
-}
-
-proof fn Model.starts_spine(self, top: HoleId, ahead: Side, span: Span) {
-  require @is_tree(top, span)
-  claim @nodes.get(top) is some(node) and span.holds(node)
-  claim @is_spine(top, top, ahead, span.beside(span.beside(@span(top), ahead), 1 - ahead))
-
-  @opens(top, span)
 }
 
 proof fn Model.holds_tip(self, top: HoleId, tip: HoleId, ahead: Side, span: Span) {
@@ -320,7 +312,6 @@ proof fn spine_stays(was: Model, now: Model, top: HoleId, tip: HoleId, ahead: Si
   decreases span.end - span.start
   claim now.is_spine(top, tip, ahead, span)
 
-  unfold was.is_spine(top, tip, ahead, span)
   tree_stays(was, now, was.nodes[top].children[1 - ahead], span.beside(was.span(top), 1 - ahead))
   if top != tip and was.nodes[top].children[ahead] is some(next) {
     spine_stays(was, now, next, tip, ahead, span.beside(was.span(top), ahead))
@@ -350,6 +341,8 @@ proof fn sides_stay(
   claim now.is_side(upper, before, span.beside(rest, after))
 
   side_stays(was, now, lower, after, span.beside(rest, before))
+
+  // The other side is the same.
   side_stays(was, now, upper, before, span.beside(rest, after))
 }
 
@@ -369,10 +362,8 @@ proof fn spine_grows(
   decreases span.end - span.start
   claim now.is_spine(top, added, ahead, span.joined(more))
 
-  unfold was.is_spine(top, tip, ahead, span)
   now.holds_tip(added, added, ahead, more)
   if top != tip and was.nodes[top].children[ahead] is some(next) {
-    was.holds_tip(next, tip, ahead, span.beside(was.span(top), ahead))
     spine_grows(was, now, next, tip, ahead, span.beside(was.span(top), ahead), added, more)
   }
 
@@ -395,12 +386,10 @@ proof fn spine_ends(
   decreases span.end - span.start
   claim now.is_tree(top, span.joined(more))
 
-  unfold was.is_spine(top, tip, ahead, span)
   if top != tip and was.nodes[top].children[ahead] is some(next) {
     was.holds_tip(next, tip, ahead, span.beside(was.span(top), ahead))
     spine_ends(was, now, next, tip, ahead, span.beside(was.span(top), ahead), added, more)
   }
 
   tree_stays(was, now, was.nodes[top].children[1 - ahead], span.beside(was.span(top), 1 - ahead))
-  now.closes(top, span.joined(more))
 }

@@ -228,6 +228,7 @@ proof fn others_stay_linked(
   claim every key: BlockId {
     if accounts.get(key) is some(account) and key != changed { account.partials.is_linked(now) }
   } by {
+    // No other account's queue has a record whose links changed.
     if accounts.get(key) is some(own) and key != changed { own.partials.stays_linked(before, now) }
   }
 }
@@ -270,7 +271,6 @@ proof fn Ledger.has_balance(self, pool: Pool, sender: u32) {
       and (account.blocks == 1) == (account.partials.first is none)
   }
 
-  charged_after_removal(pool.partials, BlockId(0))
   if @senders.get(sender) is some(key) {
     own = pool.accounts[key].partials
     prove pool.accounts[key].sender == sender
@@ -291,10 +291,6 @@ proof fn Ledger.has_no_idle_account(self, pool: Pool) {
   claim every key: BlockId {
     if pool.accounts.get(key) is some(account) {
       account.partials.first is some(first) and pool.partials.get(first)?.account == key
-    }
-  } by {
-    if pool.accounts.get(key) is some(own) {
-      own.partials.first_is_earliest(pool.links_of(:own_partials))
     }
   }
 }

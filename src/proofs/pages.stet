@@ -223,7 +223,7 @@ proof fn ancestors_in_order(low: Int, high: Int, levels: Int) {
 
 proof fn top_is_root(page: Int, levels: Int) {
   require 0 <= page < 1 << 23 and lowest_height(page) <= levels <= max_height
-  claim ancestor(page, levels) == 0 by { cases levels }
+  claim ancestor(page, levels) == 0
 }
 
 proof fn has_ancestor(tree: Tree, root: BlockId?, height: Int, place: Place, level: Int) {
@@ -280,19 +280,6 @@ proof fn one_fewer_lacking(tree: Tree, goal: Goal, place: Place) {
   }
 
   lacking_after_adding(tree, goal, place, BlockId(0), goal.top + 1)
-  prove every block: BlockId {
-    lacking(tree.with_entry(place, block), goal) == lacking(tree, goal) - 1
-  } by {
-    lacking_after_adding(tree, goal, place, block, goal.top + 1)
-  }
-}
-
-proof fn none_absent(tree: Tree, level: Int, from: Int, to: Int) {
-  require every number in from..to { tree.has((level, number)) }
-  decreases to - from
-  claim absent(tree, level, from, to) == 0
-
-  if from < to { none_absent(tree, level, from, to - 1) }
 }
 
 // Once the pages are there, so are the indexes above them.
@@ -309,15 +296,12 @@ proof fn level_is_whole(tree: Tree, root: BlockId?, goal: Goal, level: Int) {
 
   if level > 0 {
     level_is_whole(tree, root, goal, level - 1)
-    ancestors_in_order(goal.first, goal.last, level - 1)
     prove every number in ancestor(goal.first, level)..ancestor(goal.last, level) + 1 {
       tree.has((level, number))
     } by {
       prove tree.has((level - 1, max(number * index_size, ancestor(goal.first, level - 1))))
     }
   }
-
-  none_absent(tree, level, ancestor(goal.first, level), ancestor(goal.last, level) + 1)
 }
 
 proof fn nothing_lacking(tree: Tree, root: BlockId?, goal: Goal) {
@@ -334,19 +318,9 @@ proof fn lacks_few(tree: Tree, goal: Goal) {
   claim lacking(tree, goal) <= goal.last - goal.first + (goal.last - goal.first) / 30 + 17
 
   spec spread = goal.last - goal.first
-  prove every level in 0..max_height + 1 {
-    0
-      <= ancestor(goal.last, level) - ancestor(goal.first, level)
-      <= ancestor(spread, level) + min(level, 1)
-  } by {
-    cases level
-  }
 
-  prove lacking_below(tree, goal, 1) <= spread + 1
   prove lacking_below(tree, goal, 2) <= spread + spread / 32 + 4
   prove lacking_below(tree, goal, 3) <= spread + spread / 32 + spread / 1024 + 7
   prove lacking_below(tree, goal, 4) <= spread + spread / 32 + spread / 1024 + spread / 32768 + 10
   prove lacking_below(tree, goal, 5) <= spread + spread / 30 + 14
-  prove lacking_below(tree, goal, 6) <= spread + spread / 30 + 17
-  cases goal.top
 }
