@@ -97,7 +97,8 @@ they mean by a whole datagram and a disagreement.
   charged for just the blocks that it has. All are given back when their datagrams leave, and two
   sweeps empty the pool. During `receive`, it may use the three spare blocks that `new` sets aside.
 - **No crash.** No packet can make `decode` or `receive` panic or loop forever, and nor can `sweep`.
-  `holes`, `used` and `used_by` can't panic, and `new` only does if the secret isn't 16 bytes.
+  `holes`, `used` and `used_by` can't panic, and nor can `new`, given valid sizes and a
+  16-byte secret.
 - **No heap.** `sweep` never uses the heap, and `receive` only does in a call that delivers.
 - **Holes.** `holes` lists exactly the runs of missing bytes, in order.
 - **Splitting.** Every piece fits the link and says truly where its bytes belong, and the pieces, end

@@ -136,6 +136,9 @@ pub fn Reassembler.receive(edit self, fragment: Fragment, report: fn(Abandoned))
     }
   }
 
+  // Only a delivery gets around `abandon`, whose callers prove that each reason is true.
+  claim never uses Ledger.close except [State.abandon, State.close]
+
   // Nothing is lost for room while there's room.
   claim if was.has_room_for(fragment) or result is :delivered(_) or disagrees or is_refused {
     @reported(id) is not some(:over_share | :too_large)

@@ -200,6 +200,7 @@ fn State.close(edit self, record: BlockId, start: ProofOnly<State>) {
   spec id = (old @pool).partials[record].id
 
   proved require @is_working_on(record, start) and @is_charged_exactly(record)
+  proved require @pool.partials[record].assembly is some(assembly) and assembly.received.is_whole()
   claim @is_sound() and @has_same_settings(start) and @keeps_others(start, id)
   claim @entry(id) is none and not @reports.has(id)
 
