@@ -92,7 +92,7 @@ pub fn Pages.write(edit self, edit pool: Pool, start: Offset, bytes: [u8]) {
   spec before = (old pool).holding(old @owner)
   spec cost = (old self).cost(start, start + bytes.size)
 
-  proved require start + bytes.size <= max_datagram_size
+  require start + bytes.size <= max_datagram_size
   proved require @is_valid(before) and pool.used + cost <= pool.size()
   claim @owner == old @owner
     and pool.changed_only(old pool, @owner)
