@@ -110,7 +110,8 @@ they mean by a whole datagram and a disagreement.
   that the stack has room for the one recursion, which is at most six calls deep.
 - The claims on reports are about a proof-only record that `State.tell` keeps. That it also calls
   your `report` is only tested.
-- That `receive` doesn't use the heap rests on Stet's model of memory.
+- The claim that `receive` doesn't use the heap is on `State.take_in`, which is all of it but the
+  few lines that hand over a finished datagram.
 
 A program that imports the package proves the inner claims again, which takes some seconds once.
 test/importer.sh checks that it can, with the example above.

@@ -1,7 +1,6 @@
 // Laws about several calls, or about calls with a callback that does nothing. This file is only
 // here for its proofs, and users can't import it.
-import cost
-import ./reassembly { DatagramId, Outcome, Reassembler, Received }
+import ./reassembly { DatagramId, Outcome, Reassembler, Received, State }
 import ./src/fragments { Fragment, Invalid, Mtu }
 
 // Decoding a packet gives back the fragment that was encoded.
@@ -65,13 +64,19 @@ pub fn takes_any_packet(edit receiver: Reassembler, packet: [u8]) -> Outcome fai
   receiver.receive(Fragment.decode(packet), _ => {})
 }
 
-// Receiving uses the heap only for a datagram that it delivers.
 pub fn takes_any_fragment(edit receiver: Reassembler, fragment: Fragment) -> Outcome {
   claim never panics except ["deep recursion"]
   claim terminates
-  claim if result is not :delivered(_) { cost.memory() <= 0 }
 
   receiver.receive(fragment, _ => {})
+}
+
+// Receiving uses the heap only for a datagram that it delivers.
+pub fn takes_in_without_the_heap(edit state: State, fragment: Fragment) {
+  proved require state.is_ready()
+  claim never allocates
+
+  _ = state.take_in(fragment, _ => {})
 }
 
 pub fn sweeps_safely(edit receiver: Reassembler) {

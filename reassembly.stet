@@ -147,18 +147,12 @@ pub fn Reassembler.receive(edit self, fragment: Fragment, report: fn(Abandoned))
 
   @state.forget_reports()
   spec start = @state
-  record = @state.ledger.find(@state.pool, fragment.id) else {
-    if fragment.offset == 0 and fragment.is_last { return :delivered(fragment.payload.list()) }
-    @state.open(fragment.id)
-  }
-
-  var assembly = @state.pool.partial(record).assembly else return :discarded
-  proof @state.begins(start, record)
-  match @state.admit(record, edit assembly, fragment, proof_only(start)) {
-    :incomplete => @state.hold(record, assembly, fragment, report, proof_only(start))
-    :conflicting_bytes => @state.discard(record, :conflicting_bytes, report, proof_only(start))
-    :conflicting_lengths => @state.discard(record, :conflicting_lengths, report, proof_only(start))
-    :complete => {
+  match @state.take_in(fragment, report) {
+    :incomplete => :incomplete
+    :discarded => :discarded
+    :whole => :delivered(fragment.payload.list())
+    :complete(record) => {
+      assembly = @state.pool.partial(record).assembly else panic("a tombstone is never complete")
       datagram = assembly.finish(@state.pool, fragment)
       @state.close(record, proof_only(start))
       :delivered(datagram)

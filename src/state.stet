@@ -7,11 +7,36 @@ part of reassembly
 const spare_blocks = 3
 
 // `capacity` is in blocks.
-type State {
+internal type State {
   pool: Pool,
   ledger: Ledger,
   capacity: Size,
   reports: ProofOnly<SpecMap<DatagramId, Reason>> = proof_only(SpecMap()),
+}
+
+// A `whole` datagram came in one fragment, and has no record.
+internal type Progress = incomplete | discarded | whole | complete(BlockId)
+
+internal spec fn State.is_ready(self) -> Bool { @is_sound() and @reports.is_empty() }
+
+// All of receiving but the delivery, which is the only part that needs the heap.
+internal inline fn State.take_in(edit self, fragment: Fragment, report: fn(Abandoned)) -> Progress {
+  proved require @is_ready()
+
+  start: ProofOnly<State> = proof_only(self)
+  record = @ledger.find(@pool, fragment.id) else {
+    if fragment.offset == 0 and fragment.is_last { return :whole }
+    @open(fragment.id)
+  }
+
+  var assembly = @pool.partial(record).assembly else return :discarded
+  proof @begins(start, record)
+  match @admit(record, edit assembly, fragment, start) {
+    :incomplete => @hold(record, assembly, fragment, report, start)
+    :conflicting_bytes => @discard(record, :conflicting_bytes, report, start)
+    :conflicting_lengths => @discard(record, :conflicting_lengths, report, start)
+    :complete => :complete(record)
+  }
 }
 
 fn State.open(edit self, id: DatagramId) -> BlockId {
@@ -71,7 +96,7 @@ fn State.hold(
   fragment: Fragment,
   report: fn(Abandoned),
   start: ProofOnly<State>,
-) -> Outcome {
+) -> Progress {
   spec id = (old @pool).partials[record].id
 
   proved require @is_working_on(record, start) and @is_charged_exactly(record)
@@ -83,7 +108,7 @@ fn State.hold(
       and @is_stale(id) == start.is_stale(id)
       and not @reports.has(id)
     :discarded => @entry(id) is none and @reports.get(id) is some(:over_share | :too_large)
-    :delivered(_) => false
+    :whole | :complete(_) => false
   }
 
   claim if start.blocks_of(id.sender) + spare_blocks + most_blocks_for(fragment.payload.size)
@@ -171,7 +196,7 @@ fn State.discard(
   reason: Reason,
   report: fn(Abandoned),
   start: ProofOnly<State>,
-) -> Outcome {
+) -> Progress {
   spec id = (old @pool).partials[record].id
 
   proved require @is_working_on(record, start)
@@ -201,6 +226,7 @@ fn State.close(edit self, record: BlockId, start: ProofOnly<State>) {
 
   proved require @is_working_on(record, start) and @is_charged_exactly(record)
   proved require @pool.partials[record].assembly is some(assembly) and assembly.received.is_whole()
+  claim never allocates
   claim @is_sound() and @has_same_settings(start) and @keeps_others(start, id)
   claim @entry(id) is none and not @reports.has(id)
 
