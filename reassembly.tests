@@ -153,6 +153,17 @@ test "the fragment that takes a sender over its share can't push out one that's 
   expect receiver.can_finish(1, 1)
 }
 
+test "a sender keeps its other datagrams if losing them all wouldn't make room for its fragment" {
+  var receiver = Receiver.new(14, share: 7)
+  for sender in [u32(1), 2] {
+    for number in [u32(1), 2] { receiver.start(sender, number) }
+  }
+
+  expect receiver.receive(middle(1, 3, 0, pages(4))) == :discarded
+  expect receiver.reports == [(1, 3, :over_share)]
+  expect receiver.can_finish(1, 1) and receiver.can_finish(1, 2)
+}
+
 test "holes count toward a share, as bytes do" {
   var receiver = Receiver.new(12, share: 4)
   receiver.start(1, 1)
