@@ -136,6 +136,15 @@ pub fn Reassembler.receive(edit self, fragment: Fragment, report: fn(Abandoned))
     }
   }
 
+  // A fragment that isn't kept costs no other datagram of its sender, or of one within its share.
+  claim if result is :discarded {
+    every other: DatagramId {
+      if other != id and (other.sender == id.sender or not was.is_over_share(other.sender)) {
+        @keeps(was, other)
+      }
+    }
+  }
+
   // Only a delivery gets around `abandon`, whose callers prove that each reason is true.
   claim never uses Ledger.close except [State.abandon, State.close]
 

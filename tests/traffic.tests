@@ -84,7 +84,8 @@ test "honest senders come to no harm that the rules forbid" (seed: u32, pool: u1
       held_before = senders.map(sender => real.used_by(sender))
       var reports = List<Abandoned>()
       waiting.add(fragment.id)
-      if real.receive(fragment, report => reports.push(report)) is :delivered(datagram) {
+      outcome = real.receive(fragment, report => reports.push(report))
+      if outcome is :delivered(datagram) {
         expect datagram == contents(fragment.id) and reports.is_empty()
         waiting.swap_remove(fragment.id)
       }
@@ -95,6 +96,10 @@ test "honest senders come to no harm that the rules forbid" (seed: u32, pool: u1
         loser = report.id.sender
         if loser != fragment.id.sender and held_before[loser] <= share {
           expect senders.all(sender => real.used_by(sender) <= share)
+        }
+
+        if outcome is :discarded and report.id != fragment.id {
+          expect loser != fragment.id.sender and held_before[loser] > share
         }
 
         // Here, a fragment never needs more than 2 KiB for bookkeeping and rounding up.
