@@ -26,7 +26,8 @@
 - If several senders are over their share, the one that went over first pays until it's back within
   its share, and then the next.
 - A datagram's age runs from its first fragment, and the oldest goes first. The one that needs the
-  room is passed over, unless its sender has to pay and has no other.
+  room is passed over, unless its sender has to pay and would still have to after losing all its
+  others. Then it goes alone, and those stay.
 - A repeated fragment, one that completes its datagram, and a whole datagram need no room.
 - A datagram that's discarded for a disagreement is reported once, and leaves a one-block tombstone
   that's charged to its sender. Its later fragments come back `:discarded` until the tombstone is

@@ -89,6 +89,8 @@ they mean by a whole datagram and a disagreement.
 - **Shares.** At the moment that a datagram is abandoned to make room, the pool is really full, and
   either its sender is over its share or nobody is. The arriving fragment counts toward both. So a
   sender that's within its share loses nothing for room in a call that leaves anyone over theirs.
+  A fragment is only refused for room if losing its sender's other datagrams wouldn't have been
+  enough. Then that sender keeps them, and nobody else who's within their share loses any.
 - **Losses.** A datagram is either left as it was or lost whole. Each loss is reported once, with a
   reason that's true, and nothing else is reported. Nothing is lost for room while the pool has space
   for the fragment's bytes, a sixteenth more and 6 KiB. A sweep takes exactly the datagrams that were
@@ -118,8 +120,7 @@ test/importer.sh checks that it can, with the example above.
 
 ## What's only tested
 - Which datagram goes, among those that the rule on shares allows: the oldest first, and the sender
-  that went over first. Also that the one which needs the room is passed over when its sender has
-  another.
+  that went over first.
 - The exact number of blocks that a datagram takes, and that a repeated fragment needs no room.
 - The header's layout, that `decode` refuses a packet that's cut short, and that a split makes the
   fewest pieces.

@@ -74,6 +74,12 @@ pub spec fn Ledger.is_anyone_over(self, pool: Pool) -> Bool {
   any sender: u32 { @blocks_of(pool, sender) > @share }
 }
 
+// Even with its sender's other datagrams gone, this one would overfill both the share and the pool.
+pub spec fn Ledger.is_unaffordable(self, pool: Pool, partial: Partial, capacity: Int) -> Bool {
+  alone = partial.blocks + 1
+  alone > @share and @blocks - @blocks_of(pool, partial.id.sender) + alone > capacity
+}
+
 // Nothing has changed but one datagram's record, and its sender's charge.
 pub spec fn Ledger.changed_only(
   self,
@@ -226,11 +232,12 @@ pub fn Ledger.update(
 
 // Chooses the datagram to abandon when the one in `growing` needs room. Senders that are over their
 // share pay first, in the order that they went over it. `growing` is making progress, so it's only
-// chosen if its sender has to pay and has nothing else.
-pub fn Ledger.choose_victim(self, pool: Pool, growing: BlockId) -> Victim {
-  proved require @is_valid(pool)
-    and pool.partials.get(growing) is some(partial)
-    and @blocks > partial.blocks + 1
+// chosen if its sender has to pay, and would still have to after losing everything else.
+pub fn Ledger.choose_victim(self, pool: Pool, growing: BlockId, capacity: Size) -> Victim {
+  spec needy = pool.partials[growing]
+
+  proved require @is_valid(pool) and pool.partials.has(growing)
+  proved require needy.blocks < capacity < @blocks
   claim never allocates
   claim pool.partials.get(result.record) is some(victim)
     and @records.get(victim.id) == result.record
@@ -240,11 +247,27 @@ pub fn Ledger.choose_victim(self, pool: Pool, growing: BlockId) -> Victim {
       not @is_anyone_over(pool) and result.record != growing
     }
 
+  claim if pool.partials[result.record].id.sender == needy.id.sender {
+    (result.record == growing) == @is_unaffordable(pool, needy, capacity)
+  }
+
+  proof @covers(pool, growing)
   proof @over_share.first_is_earliest(pool.links_of(:accounts_over_share))
   if @over_share.first is some(account) {
-    own = pool.account(account).partials
-    proof own.first_is_earliest(pool.links_of(:own_partials))
-    return Victim { record: own.first_except(pool, growing) else growing, is_over_share: true }
+    payer = pool.account(account)
+    partial = pool.partial(growing)
+    if account == partial.account {
+      others = payer.blocks - 1 - partial.blocks
+      if payer.blocks - others > @share and @blocks - others > capacity {
+        return Victim { record: growing, is_over_share: true }
+      }
+
+      proof @has_sibling(pool, growing)
+    }
+
+    proof payer.partials.first_is_earliest(pool.links_of(:own_partials))
+    oldest = payer.partials.first_except(pool, growing) else panic("the payer has another datagram")
+    return Victim { record: oldest, is_over_share: true }
   }
 
   proof @is_not_alone(pool, growing)

@@ -107,7 +107,9 @@ fn State.hold(
     :incomplete => identical(status_of(@entry(id)), :partial(assembly.received))
       and @is_stale(id) == start.is_stale(id)
       and not @reports.has(id)
-    :discarded => @entry(id) is none and @reports.get(id) is some(:over_share | :too_large)
+    :discarded => @entry(id) is none
+      and @reports.get(id) is some(:over_share | :too_large)
+      and @cost_only_others_over_share(start, id)
     :whole | :complete(_) => false
   }
 
@@ -160,6 +162,12 @@ fn State.make_room(
     @is_sound() and @entry(id) is none and @reports.get(id) == :over_share
   }
 
+  // It's only given up if losing the rest of its sender's wouldn't have saved it.
+  claim if not result {
+    (old @ledger).is_unaffordable(old @pool, growing, @capacity)
+      and @cost_only_others_over_share(start, id)
+  }
+
   while @ledger.blocks > @capacity {
     invariant @has_same_settings(start) and @is_sound_but_for(id) and @still_has(record, old self)
     invariant @made_room_fairly(start, id) and @ledger.blocks_without(@pool, growing) <= @capacity
@@ -169,9 +177,14 @@ fn State.make_room(
       @ledger.blocks <= @capacity and @keeps_others(start, id)
     }
 
+    invariant if @ledger.is_unaffordable(@pool, growing, @capacity) {
+      (old @ledger).is_unaffordable(old @pool, growing, @capacity)
+        and @cost_only_others_over_share(start, id)
+    }
+
     decreases @ledger.blocks
 
-    victim = @ledger.choose_victim(@pool, record)
+    victim = @ledger.choose_victim(@pool, record, @capacity)
     spec full = self
     spec lost = @pool.partials[victim.record]
     spec reason = if victim.is_over_share { Reason.over_share } else { :pool_full }

@@ -70,9 +70,19 @@ pub fn PlainReassembler.blocks(self) -> Int {
   Set.of(@datagrams.map(datagram => datagram.id.sender)).keys().sum(sender => @blocks_of(sender))
 }
 
+// It tries on a copy first. If `growing` is lost anyway, the rest of its sender's are spared.
 fn PlainReassembler.make_room(edit self, growing: DatagramId) {
+  if @blocks() <= @capacity { return }
+  var trial = copy self
+  trial.shrink(growing, spares_sender: false)
+  @shrink(growing, spares_sender: trial.holes(growing) is none)
+}
+
+fn PlainReassembler.shrink(edit self, growing: DatagramId, spares_sender: Bool) {
   while @blocks() > @capacity {
-    others = @datagrams.map(datagram => datagram.id).filter(id => id != growing)
+    others = @datagrams
+      .map(datagram => datagram.id)
+      .filter(id => if spares_sender { id.sender != growing.sender } else { id != growing })
     if @senders_over.first() is some(sender) {
       @abandon(others.first_where(id => id.sender == sender) else growing, :over_share)
     } else {

@@ -98,8 +98,9 @@ test "honest senders come to no harm that the rules forbid" (seed: u32, pool: u1
           expect senders.all(sender => real.used_by(sender) <= share)
         }
 
-        if outcome is :discarded and report.id != fragment.id {
-          expect loser != fragment.id.sender and held_before[loser] > share
+        if outcome is :discarded {
+          expect report.id == fragment.id
+            or (loser != fragment.id.sender and held_before[loser] > share)
         }
 
         // Here, a fragment never needs more than 2 KiB for bookkeeping and rounding up.

@@ -309,6 +309,24 @@ proof fn Ledger.is_not_alone(self, pool: Pool, record: BlockId) {
   }
 }
 
+// A sender that's charged for more than one datagram has another.
+proof fn Ledger.has_sibling(self, pool: Pool, record: BlockId) {
+  spec partial = pool.partials[record]
+
+  require @is_valid(pool) and pool.partials.has(record)
+  require @blocks_of(pool, partial.id.sender) > partial.blocks + 1
+
+  claim pool.accounts.get(partial.account) is some(account)
+    and any other: BlockId { other != record and account.partials.has(other) }
+
+  if every other: BlockId {
+    other == record or pool.partials.get(other)?.account != partial.account
+  } {
+    nothing_charged(pool.partials.without(record), partial.id.sender)
+    charged_after_removal(pool.partials, record)
+  }
+}
+
 // Nothing is charged but for datagrams that have a record.
 pub proof fn Ledger.charges_only_for_records(self, pool: Pool) {
   require @is_valid(pool)

@@ -138,6 +138,15 @@ spec fn State.spared_sender(self, start: State, id: DatagramId) -> Bool {
   }
 }
 
+// No other datagram has been lost, except by other senders that were over their share.
+spec fn State.cost_only_others_over_share(self, start: State, id: DatagramId) -> Bool {
+  every other: DatagramId {
+    other == id
+      or @keeps(start, other)
+      or (other.sender != id.sender and start.is_over_share(other.sender))
+  }
+}
+
 proof fn State.begins(self, start: State, record: BlockId) {
   require @is_working_on(record, start)
     or (identical(self, start)
