@@ -101,6 +101,14 @@ test "when room runs out the oldest datagram goes, unless it's the one that need
   expect receiver.can_finish(1, 4)
 }
 
+test "a datagram that goes while an older one stays isn't reported as the oldest" {
+  var receiver = Receiver.new(8), lines = List<Text>()
+  receiver.start(1, 1)
+  receiver.start(2, 5)
+  _ = receiver.reassembler.receive(middle(1, 1, 256, "a"), report => lines.push("{report}"))
+  expect lines == ["abandoned datagram 5 from sender 2: room ran out with nobody over their share"]
+}
+
 test "a repeat, a final piece and a whole datagram need no room" {
   var receiver = Receiver.new(4)
   receiver.start(1, 1)
