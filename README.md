@@ -51,7 +51,7 @@ a lost fragment and a forged one.
 | `conflicting_bytes` | Overlapping fragments disagree. Overlaps that agree are fine. |
 | `conflicting_lengths` | Fragments disagree about where it ends. |
 | `over_share` | Room ran out, and its sender was over its share. A sender may exceed its share while there's room. |
-| `pool_full` | Room ran out with nobody over their share, and it was the oldest. |
+| `pool_full` | Room ran out with nobody over their share. The oldest goes, unless it's the one that needs the room. |
 | `too_large` | It wouldn't fit even in an empty pool. |
 | `timed_out` | It was still incomplete at a second sweep. |
 

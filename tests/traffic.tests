@@ -145,11 +145,9 @@ test "no header overfills the pool or leaks from it" (packets: List<WildPacket>,
 // The claims are about a report's case. This checks its words, against what a caller can see.
 test "all that a report says about a lack of room is true" (seed: u32, pool: u16, share: u16) {
   var rng = random.new(seed), real = Reassembler.new(pool, share, secret)
-  var oldest_first = List<DatagramId>()
   for _ in 0..50 {
     for packet in honest_burst(edit rng) {
       fragment = Fragment.decode(packet)
-      oldest_first.push_unique(fragment.id)
       var most_needed = senders.map(sender => real.used_by(sender)), reports = List<Abandoned>()
       most_needed[fragment.id.sender] += fragment.payload.size + 2048
       _ = real.receive(fragment, report => reports.push(report))
@@ -163,15 +161,10 @@ test "all that a report says about a lack of room is true" (seed: u32, pool: u16
             "room ran out with nobody over their share" => is_full and is_nobody_over
             "its sender was over its share" => most_needed[report.id.sender] > share
             "it wouldn't fit even in an empty pool" => most_needed[report.id.sender] > pool
-            "it was the oldest" => oldest_first[0] == report.id
             else => false
           }
         }
-
-        oldest_first.retain(id => id != report.id)
       }
-
-      oldest_first.retain(id => real.holes(id) is not none)
     }
   }
 }
