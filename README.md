@@ -104,7 +104,8 @@ they mean by a whole datagram and a disagreement.
 - **No heap.** `sweep` never uses the heap, and `receive` only does in a call that delivers.
 - **Holes.** `holes` lists exactly the runs of missing bytes, in order.
 - **Splitting.** Every piece fits the link and says truly where its bytes belong, and the pieces, end
-  to end, are the original. Decoding a packet gives back the fragment that was encoded.
+  to end, are the original. They're the fewest that fit, and the mark of a datagram's end is never
+  lost. Decoding a packet gives back the fragment that was encoded, or fails if it was cut short.
 
 ### Where the proofs stop
 - The claims on crashes and the heap are for a `report` that does nothing. Yours may panic or
@@ -122,8 +123,7 @@ test/importer.sh checks that it can, with the example above.
 - Which datagram goes, among those that the rule on shares allows: the oldest first, and the sender
   that went over first.
 - The exact number of blocks that a datagram takes, and that a repeated fragment needs no room.
-- The header's layout, that `decode` refuses a packet that's cut short, and that a split makes the
-  fewest pieces.
+- The header's layout, that `decode` ignores a link's padding, and the words of a report.
 
 tests/ compares outcomes, holes, reports and charges with a plain version, on ordinary and forged
 traffic, at offsets up to the largest, and with up to 257 senders. test/scale.stet runs 10,000

@@ -11,6 +11,16 @@ pub fn survives_a_link(fragment: Fragment) -> Bool fails Invalid {
   Fragment.decode(packet) == fragment
 }
 
+// A packet that has lost any of its tail never passes for a shorter one.
+pub fn refuses_a_cut_packet(fragment: Fragment, kept: Size) -> Bool {
+  require kept < fragment.packet_size()
+  claim result
+
+  packet = fragment.encode()
+  _ = Fragment.decode(packet[..kept]) catch invalid { return invalid is :truncated }
+  false
+}
+
 // Each piece fits the link, and says truly where in which datagram its bytes belong. Only the piece
 // that ends a last fragment is marked as last.
 pub fn pieces_are_sound(fragment: Fragment, mtu: Mtu) -> Bool {
@@ -44,6 +54,31 @@ pub fn rejoined(fragment: Fragment, mtu: Mtu) -> List<u8> {
 
     piece = pieces.next() else return joined
     joined.extend(piece.payload)
+  }
+}
+
+// A split never loses the mark of a datagram's end, even from a fragment with no bytes.
+pub fn marks_an_end(fragment: Fragment, mtu: Mtu) -> Bool {
+  claim result == fragment.is_last
+
+  var pieces = fragment.split(mtu)
+  loop {
+    invariant (pieces.rest?.is_last else false) == fragment.is_last
+
+    piece = pieces.next() else return false
+    if piece.is_last { return true }
+  }
+}
+
+// A piece is only followed by another if it fills the link and bytes remain. So no split has fewer.
+pub fn pieces_are_fewest(fragment: Fragment, mtu: Mtu) -> Bool {
+  claim result
+
+  var pieces = fragment.split(mtu)
+  loop {
+    piece = pieces.next() else return true
+    rest = pieces.rest else return pieces.next() is none
+    if piece.packet_size() != mtu or rest.payload.is_empty() { return false }
   }
 }
 
