@@ -132,7 +132,7 @@ fn State.hold(
     return :discarded
   }
 
-  if not @make_room(record, report, start) { return :discarded }
+  if not @make_room(record, report, proof_only(fragment), start) { return :discarded }
   spec roomy = self
   assembly.store(edit @pool, fragment)
   @ledger.update(edit @pool, record, assembly, 0)
@@ -145,14 +145,18 @@ fn State.make_room(
   edit self,
   record: BlockId,
   report: fn(Abandoned),
+  fragment: ProofOnly<Fragment>,
   start: ProofOnly<State>,
 ) -> Bool {
   spec growing = (old @pool).partials[record]
   spec id = growing.id
 
-  proved require @is_working_on(record, start)
-    and growing.blocks < @capacity
-    and growing.assembly is not none
+  proved require @is_working_on(record, start) and growing.blocks < @capacity
+
+  // Nothing is lost for a block that the fragment won't use.
+  proved require growing.assembly is some(assembly)
+    and growing.blocks == growing.blocks_held() + assembly.cost(fragment)
+
   claim @has_same_settings(start) and @made_room_fairly(start, id)
   claim if not (old self).is_over_share(id.sender) { @spared_sender(start, id) }
   claim if old @ledger.blocks <= @capacity { result and @keeps_others(start, id) }
