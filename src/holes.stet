@@ -430,6 +430,8 @@ fn HoleList.splay(
   spec var rest = span
   while side_of(@node(pool, top), offset) is some(ahead) {
     invariant @keeps_blocks(pool, old self, old pool) and @model.is_rearranged(old @model, span)
+
+    // The holes are in three trees: those passed on each side, and the rest, under `top`.
     invariant @model.is_divided(span, sides[before], top, sides[after], rest)
       and @model.nodes.has(top)
     invariant (sides[before] is none or rest.start <= offset)

@@ -189,16 +189,12 @@ fn State.make_room(
     decreases @ledger.blocks
 
     victim = @ledger.choose_victim(@pool, record, @capacity)
-    spec full = self
-    spec lost = @pool.partials[victim.record]
-    spec reason = if victim.is_over_share { Reason.over_share } else { :pool_full }
     @abandon(
       victim.record,
       if victim.is_over_share { :over_share } else { :pool_full },
       report,
       proof_only(id),
     )
-    proof stays_fair(start, full, self, id, lost.id, reason)
     if victim.record == record { return false }
   }
 

@@ -290,7 +290,6 @@ proof fn children_stay(was: Model, now: Model, id: HoleId, span: Span) {
   require now.agrees(was, span.beside(was.span(id), after))
   claim was.nodes.get(id) is some(node) and now.has_children(node, span)
 
-  was.opens(id, span)
   tree_stays(was, now, was.nodes[id].children[before], span.beside(was.span(id), before))
 
   // The other side is the same.

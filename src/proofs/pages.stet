@@ -319,6 +319,7 @@ proof fn lacks_few(tree: Tree, goal: Goal) {
 
   spec spread = goal.last - goal.first
 
+  // Each level needs a 32nd as many blocks as the one below, and a few for its ends.
   prove lacking_below(tree, goal, 2) <= spread + spread / 32 + 4
   prove lacking_below(tree, goal, 3) <= spread + spread / 32 + spread / 1024 + 7
   prove lacking_below(tree, goal, 4) <= spread + spread / 32 + spread / 1024 + spread / 32768 + 10

@@ -165,21 +165,3 @@ proof fn stay_sound(was: State, now: State, id: DatagramId) {
     and now.pool.keeps_all_but(was.pool, id)
   claim now.is_sound_but_for(id)
 }
-
-proof fn stays_fair(
-  start: State,
-  was: State,
-  now: State,
-  id: DatagramId,
-  lost: DatagramId,
-  reason: Reason,
-) {
-  require was.made_room_fairly(start, id) and now.lost_only(was, lost, reason)
-  require (reason is :over_share and was.is_over_share(lost.sender))
-    or (reason is :pool_full and not was.ledger.is_anyone_over(was.pool))
-  require was.has_same_settings(start)
-  claim now.made_room_fairly(start, id)
-  claim if was.spared_sender(start, id) and not was.is_over_share(id.sender) {
-    now.spared_sender(start, id) and not now.is_over_share(id.sender)
-  }
-}
