@@ -116,8 +116,8 @@ they mean by a whole datagram and a disagreement.
 - The claim that `receive` doesn't use the heap is on `State.take_in`, which is all of it but the
   few lines that hand over a finished datagram.
 
-A program that imports the package proves the inner claims again, which takes some seconds once.
-test/importer.sh checks that it can, with the example above.
+A program that imports the package proves the inner claims again, which takes about a minute once.
+`sh slow/importer.sh` checks that it can, with the example above. Run it after changing a proof.
 
 ## What's only tested
 - Which datagram goes, among those that the rule on shares allows: the oldest first, and the sender
