@@ -1,30 +1,11 @@
 # Notes
 
 ## Open questions
-- **How big is a sender's share?** The spec doesn't say. Here the caller sets one size for all
-  senders. Dividing the pool by the number of senders was rejected, since a flood from made-up
-  addresses would shrink every honest share to nothing.
-- **Does discarding a datagram cover its fragments that are still on their way?** Here it does, for
-  as long as the pool remembers the discard. Otherwise a second copy of the bad fragment could start
-  the datagram again, and the remaining good ones would finish it. That can still happen once the
-  tombstone is gone. It keeps its datagram's age, so the very next sweep may take it, and so may a
-  flood. Restarting its age would give it a full period, but would block its number for longer.
-- **Should partial datagrams time out?** The spec doesn't say. Here they only do if the caller
-  sweeps.
-- **Should a sender within its share be safe from a crowd?** It isn't: made-up senders each stay
-  within theirs, and about 1,800 packets of 17 bytes push everything else out of a 4 MiB pool. The
-  alternative is to reserve shares for senders that the caller names.
-- **Should a full pool refuse new datagrams, and not abandon the oldest?** Of 5,000 shuffled 8 KB
-  datagrams, all finish in 32 MiB, about 600 in 16 MiB, and none in 4 MiB. Refusing newcomers would
-  let those that have begun finish, but scraps could then hold the pool until they're swept.
-- **Should delivered and abandoned datagrams be remembered?** They aren't, so a late repeat of a
-  delivered one starts it again, and it's later reported as abandoned. One that's far too large is
-  reported each time that it fills the pool. Remembering would take a block for each.
-- **Should filled holes stop counting toward a share?** Their blocks are kept. So 8,000 bytes that
-  first came as every other byte are charged 86 KiB, and 9 KiB if they came in order. Giving the
-  blocks back would mean moving the holes that remain.
+None.
 
 ## Rules that must always hold
+These hold with any settings.
+
 1. A datagram is delivered only when every byte is present, and it's the bytes that were sent,
    however its fragments were split, shuffled or repeated.
 2. Every fragment fits the link that it was split for, and splitting loses nothing.
@@ -35,19 +16,40 @@
 6. No partial datagram is abandoned without a report that says why, or for room while there's room.
 7. Nothing that arrives from a link can crash the receiver.
 8. A fragment that isn't kept costs no other datagram of its sender, or of one within its share.
+9. While an id is remembered, nothing under it is delivered or reported again, and its fragments
+   cost nobody any room.
+10. An id is only remembered if its datagram really finished that way. It's only forgotten by the
+    caller, by a sweep if it has been remembered ever since the previous one ended, or as the first
+    to have finished when there's no place for another.
+11. Sweeping never uses the heap, and receiving only does for a datagram that it delivers.
 
 ## Other rules
+- The caller sets one share for all senders. None is reserved, so a crowd of made-up senders can
+  push out one that's within its share. A full pool never refuses a datagram for being new.
+- Only sweeps time a datagram out.
 - An arriving fragment counts toward its sender's share before anything is abandoned for it.
 - If several senders are over their share, the one that went over first pays until it's back within
   its share, and then the next. It pays even if the fragment is then refused.
-- A datagram's age runs from its first fragment, and the oldest goes first. The one that needs the
-  room is passed over, unless its sender has to pay and would still have to after losing all its
-  others. Then it goes alone, and those stay.
+- A datagram's age runs from its first fragment. The oldest goes first for room, or with
+  `stalled_first`, the one that has gone longest without progress. The one that needs the room is
+  passed over, unless its sender has to pay and would still have to after losing all its others.
+  Then it goes alone, and those stay.
+- A datagram makes progress with its first fragment, and with each that brings a missing byte or its
+  first end mark, and doesn't disagree. Sweeps go by age whatever the settings, oldest first.
 - A repeated fragment, one that completes its datagram, and a whole datagram need no room.
 - A datagram that's discarded for a disagreement is reported once, and leaves a one-block tombstone
   that's charged to its sender. Its later fragments come back `:discarded` until the tombstone is
-  swept or gives way for room, as a partial datagram would.
-- A datagram that's abandoned for any other reason is forgotten, and a later fragment starts it again.
+  swept or gives way for room, as a partial datagram would, even if its id is forgotten. It keeps
+  its datagram's age and last progress.
+- A datagram finishes when it's delivered or reported, and within a call, in the order of the
+  reports. Its id is then remembered, if the caller asked for any to be. Neither refusing a fragment
+  nor leaving the pool makes a tombstone's id remembered afresh.
+- A fragment with a remembered id isn't compared with anything, and changes nothing, not even how
+  long the id is remembered. One whose id has no record or memory starts a new datagram.
+- A sweep forgets ids before it times anything out. The next sweep forgets those that it timed out.
+- Forgetting an id frees its place, and touches nothing in the pool.
+- Remembering takes at most 64 bytes an id, set aside at the start, outside the pool and all shares.
+  Whatever ids senders choose, a fragment's cost doesn't grow in proportion to how many there are.
 - A datagram keeps the blocks for the most holes that it has had, until it leaves the pool.
 - Fragments needn't be aligned, and may be empty. One that isn't marked as last may reach the
   datagram's end, but nothing is delivered until a marked one has come.
