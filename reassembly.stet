@@ -59,7 +59,15 @@ pub type Reassembler { state: State }
 // Sets aside all the memory that partial datagrams will use. Each sender has a share of this many
 // bytes, and may use more while there's room. The secret is 16 bytes that senders can't guess, such
 // as `Random.bytes(16)`.
-pub fn Reassembler.new(pool_size: PoolSize, share: Size, secret: [u8]) -> Reassembler {
+//
+// With `stalled_first`, the datagram that has gone longest without progress is abandoned for room,
+// in place of the oldest.
+pub fn Reassembler.new(
+  pool_size: PoolSize,
+  share: Size,
+  secret: [u8],
+  stalled_first: Bool = false,
+) -> Reassembler {
   require secret.size == 16
   claim never panics
   claim result.pool_size() == pool_size - pool_size % 256 and result.share() == share - share % 256
@@ -70,7 +78,7 @@ pub fn Reassembler.new(pool_size: PoolSize, share: Size, secret: [u8]) -> Reasse
   capacity = pool_size / block_size
   blocks = u32(capacity + spare_blocks)
   pool = Pool.new(blocks)
-  ledger = Ledger.new(blocks, share / block_size, key, proof_only(pool))
+  ledger = Ledger.new(blocks, share / block_size, stalled_first, key, proof_only(pool))
   Reassembler { state: State { pool, ledger, capacity } }
 }
 

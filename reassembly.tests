@@ -4,8 +4,9 @@ import random
 data Receiver { reassembler: Reassembler, reports: List<(u32, u32, Reason)> = [] }
 
 // Sizes are in blocks. By default, nobody is ever over their share.
-fn Receiver.new(blocks: Int, share: Int = 1000) -> Receiver {
-  Receiver { reassembler: Reassembler.new(blocks * block_size, share * block_size, [7; 16]) }
+fn Receiver.new(blocks: Int, share: Int = 1000, stalled_first: Bool = false) -> Receiver {
+  reassembler = Reassembler.new(blocks * block_size, share * block_size, [7; 16], stalled_first)
+  Receiver { reassembler }
 }
 
 fn Receiver.receive(edit self, fragment: Fragment) -> Outcome {
@@ -240,4 +241,48 @@ test "a discarded datagram's number can be used again after two sweeps" {
   for _ in 0..2 { receiver.sweep() }
   receiver.start(1, 1)
   expect receiver.can_finish(1, 1) and receiver.reports == [(1, 1, :conflicting_bytes)]
+}
+
+test "the stalled datagram goes in place of the oldest, only if the caller chose that" {
+  stalled_first = each(false, true)
+  var receiver = Receiver.new(7, stalled_first: stalled_first)
+  for number in [u32(1), 2] { receiver.start(1, number) }
+  expect receiver.receive(middle(1, 1, 1, "b")) == :incomplete
+  for number in [u32(2), 3] { receiver.start(1, number) }
+  expect receiver.reports == [(1, if stalled_first { 2 } else { 1 }, :pool_full)]
+}
+
+// Returns whether a fragment for 1/1, after these earlier ones, saves it at a younger one's cost.
+fn is_progress(earlier: [Fragment], fragment: Fragment, share: Int) -> Bool {
+  var receiver = Receiver.new(7, share, stalled_first: true)
+  for piece in earlier { expect receiver.receive(piece) == :incomplete }
+  receiver.start(1, 2)
+  _ = receiver.receive(fragment)
+  receiver.start(1, 3)
+  not receiver.can_finish(1, 2)
+}
+
+test "only a missing byte or a first end mark is progress, whoever has to pay" {
+  share = each(4, 1000)
+  held = [middle(1, 1, 1, "bc")].list()
+  expect is_progress(held, middle(1, 1, 0, "ab"), share)
+  expect is_progress(held, middle(1, 1, 2, "cd"), share)
+  expect is_progress(held, last(1, 1, 2, "c"), share)
+  expect is_progress(held, last(1, 1, 9, ""), share)
+  expect not is_progress(held, middle(1, 1, 2, "c"), share)
+  expect not is_progress(held, middle(1, 1, 9, ""), share)
+  expect not is_progress([last(1, 1, 1, "bc")], last(1, 1, 2, "c"), share)
+
+  // This one has a missing byte before the one that disagrees, and its tombstone goes first.
+  expect not is_progress(held, middle(1, 1, 0, "aX"), share)
+}
+
+test "a sweep goes by age and reports the oldest first, whichever made progress last" {
+  var receiver = Receiver.new(100, stalled_first: true)
+  for number in [u32(1), 2] { receiver.start(1, number) }
+  receiver.sweep()
+  receiver.start(1, 3)
+  expect receiver.receive(middle(1, 1, 1, "b")) == :incomplete
+  receiver.sweep()
+  expect receiver.reports == [(1, 1, :timed_out), (1, 2, :timed_out)]
 }

@@ -17,7 +17,8 @@ pub type Assembly {
   pub readonly received: ProofOnly<Received>,
 }
 
-pub type Verdict = incomplete | complete | conflicting_bytes | conflicting_lengths
+// A datagram that's still incomplete has `advanced` if it gained a byte or its first end mark.
+pub type Verdict = advanced | stalled | complete | conflicting_bytes | conflicting_lengths
 
 // What some fragments say of their datagram's length.
 type Length = at_least(Offset) | exactly(Offset)
@@ -146,12 +147,17 @@ pub fn Assembly.admit(edit self, edit pool: Pool, fragment: Fragment) -> Verdict
     (result is :conflicting_bytes) == was.received.disputes_bytes(fragment)
   }
 
-  claim if result is :complete | :incomplete {
+  claim if result is :complete | :advanced | :stalled {
     identical(@received, was.received.plus(fragment))
       and @awaits(pool, fragment)
       and (result is :complete) == @received.is_whole()
   }
 
+  claim if result is :advanced | :stalled {
+    (result is :advanced) == was.received.gains_from(fragment)
+  }
+
+  var has_advanced = fragment.is_last and @length is :at_least(_)
   @length = @length.after(fragment) else return :conflicting_lengths
   end = fragment.end()
 
@@ -177,18 +183,24 @@ pub fn Assembly.admit(edit self, edit pool: Pool, fragment: Fragment) -> Verdict
       if @received.bytes.has(offset) { @received.bytes.get(offset) == byte_of(fragment, offset) }
     }
 
+    invariant has_advanced
+      == ((fragment.is_last and not @received.has_end)
+        or any offset in fragment.offset..at { not @received.bytes.has(offset) })
+
     decreases end - at
 
     filled = @holes.fill_first(edit pool, at, end) else Hole { start: end, end }
     overlap = fragment.payload[at - fragment.offset..filled.start - fragment.offset]
     if not @pages.has_bytes(pool, at, overlap) { return :conflicting_bytes }
+    if filled.start < filled.end { has_advanced = true }
     at = filled.end
   }
 
   @received = proof_only(@received.plus(fragment))
   proof @holes.is_empty_when_none_missing(pool.holding(:holes(@id)))
   prove every offset: Int { @holes.is_missing(offset) == @received.lacks(offset) }
-  if @holes.is_empty() and @length is :exactly(_) { :complete } else { :incomplete }
+  if @holes.is_empty() and @length is :exactly(_) { return :complete }
+  if has_advanced { :advanced } else { :stalled }
 }
 
 // Returns how many blocks `store` would allocate.

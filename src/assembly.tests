@@ -15,7 +15,7 @@ fn rebuilt(fragments: [Fragment]) -> Text {
   for fragment in fragments {
     verdict = assembly.admit(edit pool, fragment)
     if verdict is :complete { return assembly.finish(pool, fragment).utf8_lossy() }
-    if verdict is not :incomplete { return verdict.name }
+    if verdict is not (:advanced | :stalled) { return verdict.name }
     assembly.store(edit pool, fragment)
   }
 

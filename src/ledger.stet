@@ -37,11 +37,15 @@ pub data Account {
 // The datagram to abandon next.
 pub data Victim { record: BlockId, is_over_share: Bool }
 
-// Sizes are in blocks. Each queue is in the order that its records joined it.
+// Sizes are in blocks. Each queue is in the order that its records joined it. With `stalled_first`,
+// a datagram that makes progress rejoins `by_progress` and its account's queue. Without it,
+// `by_progress` stays empty.
 pub type Ledger {
   pub readonly share: Size,
+  stalled_first: Bool,
   directory: Directory,
   partials: Queue = Queue.new(:all_partials),
+  by_progress: Queue = Queue.new(:partials_by_progress),
   over_share: Queue = Queue.new(:accounts_over_share),
   pub readonly period: Period = 0,
   pub readonly blocks: Size = 0,
@@ -103,7 +107,13 @@ pub spec fn Ledger.changed_only(
     }
 }
 
-pub fn Ledger.new(pool_size: u32, share: Size, secret: [u8; 16], pool: ProofOnly<Pool>) -> Ledger {
+pub fn Ledger.new(
+  pool_size: u32,
+  share: Size,
+  stalled_first: Bool,
+  secret: [u8; 16],
+  pool: ProofOnly<Pool>,
+) -> Ledger {
   proved require 0 < pool_size <= max_blocks and pool.size() == pool_size
   proved require pool.partials.is_empty() and pool.accounts.is_empty()
   proved require every kind: Kind { pool.links_of(kind).is_empty() }
@@ -111,7 +121,7 @@ pub fn Ledger.new(pool_size: u32, share: Size, secret: [u8; 16], pool: ProofOnly
   claim every id: DatagramId { result.entry(pool, id) is none }
 
   proof nothing_charged(pool.partials, none)
-  Ledger { share, directory: Directory.new(pool_size, secret) }
+  Ledger { share, stalled_first, directory: Directory.new(pool_size, secret) }
 }
 
 pub fn Ledger.find(self, pool: Pool, id: DatagramId) -> BlockId? {
@@ -230,6 +240,30 @@ pub fn Ledger.update(
   )
 }
 
+// Makes a datagram the last to go for room, if the stalled go first.
+pub fn Ledger.note_progress(edit self, edit pool: Pool, record: BlockId) {
+  proved require @is_valid(pool) and pool.partials.has(record)
+  claim never allocates
+  claim @changed_only(pool, old self, old pool, pool.partials[record].id) and @blocks == old @blocks
+  claim identical(@records, old @records) and identical(pool.partials, old pool.partials)
+  claim pool.used == old pool.used and identical(pool.holdings, old pool.holdings)
+
+  if not @stalled_first { return }
+  @by_progress.move_to_back(edit pool, record)
+
+  key = pool.partial(record).account
+  var account = copy pool.account(key)
+  account.partials.move_to_back(edit pool, record)
+  pool.set_account(key, account)
+  proof others_stay_linked(
+    (old pool).accounts,
+    (old pool).partials,
+    key,
+    (old pool).links_of(:own_partials),
+    pool.links_of(:own_partials),
+  )
+}
+
 // Chooses the datagram to abandon when the one in `growing` needs room. Senders that are over their
 // share pay first, in the order that they went over it. `growing` is making progress, so it's only
 // chosen if its sender has to pay, and would still have to after losing everything else.
@@ -266,12 +300,13 @@ pub fn Ledger.choose_victim(self, pool: Pool, growing: BlockId, capacity: Size) 
     }
 
     proof payer.partials.first_is_earliest(pool.links_of(:own_partials))
-    oldest = payer.partials.first_except(pool, growing) else panic("the payer has another datagram")
-    return Victim { record: oldest, is_over_share: true }
+    first = payer.partials.first_except(pool, growing) else panic("the payer has another datagram")
+    return Victim { record: first, is_over_share: true }
   }
 
   proof @is_not_alone(pool, growing)
-  record = @partials.first_except(pool, growing) else panic("a datagram that's alone fits the pool")
+  queue = if @stalled_first { @by_progress } else { @partials }
+  record = queue.first_except(pool, growing) else panic("a datagram that's alone fits the pool")
   Victim { record, is_over_share: false }
 }
 
@@ -326,6 +361,7 @@ fn Ledger.add(edit self, edit pool: Pool, partial: Partial) -> BlockId {
   @records = proof_only(@records.with_entry(partial.id, record))
   @directory.add(partial.hash, record)
   @partials.push(edit pool, record)
+  if @stalled_first { @by_progress.push(edit pool, record) }
 
   var account = copy pool.account(partial.account)
   account.partials.push(edit pool, record)
@@ -370,6 +406,7 @@ fn Ledger.remove(edit self, edit pool: Pool, record: BlockId) {
   @records = proof_only(@records.without(partial.id))
   @directory.remove(partial.hash, record)
   @partials.remove(edit pool, record)
+  if @stalled_first { @by_progress.remove(edit pool, record) }
 
   var account = copy pool.account(partial.account)
   account.partials.remove(edit pool, record)
@@ -446,6 +483,7 @@ fn Ledger.charge_account(edit self, edit pool: Pool, account: BlockId, blocks: I
   claim identical(pool.partials, old pool.partials) and identical(pool.holdings, old pool.holdings)
   claim pool.used == old pool.used and pool.size() == (old pool).size()
   claim identical(pool.links_of(:all_partials), (old pool).links_of(:all_partials))
+  claim identical(pool.links_of(:partials_by_progress), (old pool).links_of(:partials_by_progress))
   claim identical(pool.links_of(:own_partials), (old pool).links_of(:own_partials))
 
   before = pool.account(account).blocks

@@ -34,7 +34,13 @@ pub type Block =
   | partial(PartialBlock)
   | account(AccountBlock)
 
-pub data PartialBlock { partial: Partial, in_pool: Links = Links {}, in_account: Links = Links {} }
+pub data PartialBlock {
+  partial: Partial,
+  in_pool: Links = Links {},
+  in_progress_order: Links = Links {},
+  in_account: Links = Links {},
+}
+
 pub data AccountBlock { account: Account, in_over_share: Links = Links {} }
 
 // A block's number and a slot in it, as `block * holes_per_block + slot`.
@@ -293,6 +299,7 @@ pub fn Pool.links(self, kind: Kind, id: BlockId) -> Links {
 
   match @blocks[u32(id)] {
     :partial(block) if kind is :all_partials => block.in_pool
+    :partial(block) if kind is :partials_by_progress => block.in_progress_order
     :partial(block) if kind is :own_partials => block.in_account
     :account(block) if kind is :accounts_over_share => block.in_over_share
     else => panic("expected a record that this queue can hold")
@@ -307,6 +314,7 @@ pub fn Pool.set_links(edit self, kind: Kind, id: BlockId, links: Links) {
   spec linked = @links_of(kind).with_entry(id, links)
   match edit @blocks[u32(id)] {
     :partial(block) if kind is :all_partials => block.in_pool = links
+    :partial(block) if kind is :partials_by_progress => block.in_progress_order = links
     :partial(block) if kind is :own_partials => block.in_account = links
     :account(block) if kind is :accounts_over_share => block.in_over_share = links
     else => panic("expected a record that this queue can hold")

@@ -8,7 +8,7 @@ import ./pool { BlockId, Pool }
 pub data Links { previous: BlockId? = none, next: BlockId? = none }
 
 // Says which records a queue holds, and which of their links it uses.
-pub type Kind = all_partials | own_partials | accounts_over_share
+pub type Kind = all_partials | partials_by_progress | own_partials | accounts_over_share
 
 // For proofs, each member has a ticket, and a later member has a higher one.
 pub spec data Ticket { number: Int }
@@ -130,6 +130,27 @@ pub fn Queue.remove(edit self, edit pool: Pool, record: BlockId) {
 
   pool.forget_links(@kind, record)
   @members = proof_only(@members.without(record))
+}
+
+pub fn Queue.move_to_back(edit self, edit pool: Pool, record: BlockId) {
+  spec before = (old pool).links_of(old @kind)
+
+  proved require @is_linked(before) and @has(record) and pool.can_join(@kind, record)
+  claim @kind == old @kind
+    and @is_linked(pool.links_of(@kind))
+    and pool.relinked_only(old pool, @kind)
+  claim @has(record) and pool.links_of(@kind).has(record) and @first is not none
+  claim every other: BlockId {
+    if other != record { @treats_alike(old self, other, before, pool.links_of(@kind)) }
+  }
+
+  claim every other: BlockId {
+    if other != record and @has(other) { @place(other) < @place(record) }
+  }
+
+  if @last == record { return }
+  @remove(edit pool, record)
+  @push(edit pool, record)
 }
 
 // A member keeps its place, and any other record keeps its links.

@@ -50,6 +50,12 @@ pub spec fn Received.disputes_bytes(self, fragment: Fragment) -> Bool {
   }
 }
 
+// The fragment brings a missing byte, or the first end mark.
+pub spec fn Received.gains_from(self, fragment: Fragment) -> Bool {
+  (fragment.is_last and not @has_end)
+    or any offset in fragment.offset..end_of(fragment) { not @bytes.has(offset) }
+}
+
 pub spec fn Received.is_whole(self) -> Bool {
   @has_end and every offset in 0..@reach { @bytes.has(offset) }
 }

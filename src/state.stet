@@ -32,7 +32,7 @@ internal inline fn State.take_in(edit self, fragment: Fragment, report: fn(Aband
   var assembly = @pool.partial(record).assembly else return :discarded
   proof @begins(start, record)
   match @admit(record, edit assembly, fragment, start) {
-    :incomplete => @hold(record, assembly, fragment, report, start)
+    :advanced | :stalled => @hold(record, assembly, fragment, report, start)
     :conflicting_bytes => @discard(record, :conflicting_bytes, report, start)
     :conflicting_lengths => @discard(record, :conflicting_lengths, report, start)
     :complete => :complete(record)
@@ -51,7 +51,7 @@ fn State.open(edit self, id: DatagramId) -> BlockId {
   record
 }
 
-// Checks a fragment, fills its holes, and charges for any block that this takes.
+// Checks a fragment, fills its holes, charges for any block that this takes, and notes progress.
 inline fn State.admit(
   edit self,
   record: BlockId,
@@ -74,7 +74,7 @@ inline fn State.admit(
     (result is :conflicting_bytes) == earlier.disputes_bytes(fragment)
   }
 
-  claim if result is :complete | :incomplete {
+  claim if result is :complete | :advanced | :stalled {
     identical(assembly.received, earlier.plus(fragment))
       and assembly.awaits(@pool, fragment)
       and (result is :complete) == assembly.received.is_whole()
@@ -83,6 +83,7 @@ inline fn State.admit(
   used_before = @pool.used
   verdict = assembly.admit(edit @pool, fragment)
   @ledger.update(edit @pool, record, assembly, @pool.used - used_before)
+  if verdict is :advanced { @ledger.note_progress(edit @pool, record) }
   proof stay_sound(old self, self, assembly.id)
   verdict
 }

@@ -3,6 +3,7 @@
 import random { Rng }
 import reassembly { Abandoned, DatagramId, Fragment, Outcome, Reason, Reassembler }
 import ./plain { PlainReassembler }
+import ./settings { Settings, all_settings }
 
 const largest = reassembly.max_datagram_size
 
@@ -16,9 +17,9 @@ const noise: List<u8> = List.filled_by(1000, i => u8(i % cycle))
 data Pair { real: Reassembler, model: PlainReassembler, reports: List<Abandoned> = [] }
 
 // Sizes are in blocks.
-fn Pair.new(capacity: Int, share: Int) -> Pair {
-  real = Reassembler.new(capacity * 256, share * 256, [7; 16])
-  Pair { real, model: PlainReassembler { capacity, share } }
+fn Pair.new(capacity: Int, share: Int, settings: Settings = Settings {}) -> Pair {
+  real = settings.receiver(capacity * 256, share * 256)
+  Pair { real, model: PlainReassembler { capacity, share, settings } }
 }
 
 fn Pair.receive(edit self, fragment: Fragment) -> Outcome {
@@ -56,8 +57,14 @@ fn far_fragment(edit rng: Rng, id: DatagramId) -> Fragment {
 }
 
 // Returns the reports that both made. A few senders are busy, and the rest come now and then.
-fn compare_far_traffic(seed: u32, capacity: Int, share: Int, crowd: Int) -> List<Abandoned> {
-  var rng = random.new(seed), pair = Pair.new(capacity, share)
+fn compare_far_traffic(
+  seed: u32,
+  capacity: Int,
+  share: Int,
+  crowd: Int,
+  settings: Settings,
+) -> List<Abandoned> {
+  var rng = random.new(seed), pair = Pair.new(capacity, share, settings)
   senders = [u32(0), 0xffff_ffff].list() + List.filled_by(crowd, _ => u32(rng.below(1 << 32)))
   for _ in 0..200 {
     sender = senders[rng.below(if rng.chance(0.5) { 2 } else { senders.size })]
@@ -77,13 +84,16 @@ test "far fragments from a crowd have the plain version's outcomes, holes and lo
   share: u8,
   crowd: u8,
 ) {
-  _ = compare_far_traffic(seed, Int(capacity) * 2, share % 64, crowd)
+  for settings in all_settings {
+    _ = compare_far_traffic(seed, Int(capacity) * 2, share % 64, crowd, settings)
+  }
 }
 
 test "that comparison meets every reason for abandoning a datagram" {
+  settings = each(all_settings)
   var reports = List<Abandoned>()
-  for seed in 0..6 {
-    reports.append(compare_far_traffic(u32(seed), 12 + seed * 60, 20, 100))
+  for seed in 0..18 {
+    reports.append(compare_far_traffic(u32(seed), 12 + seed % 6 * 60, 20, 100, settings))
   }
 
   expect Reason.all.all(reason => reports.any(report => report.reason == reason))

@@ -1,6 +1,7 @@
 // A slow and obvious reassembler to compare the real one with. It keeps every fragment as it came,
 // works out every total afresh, and calls none of the package's code.
 import reassembly { Abandoned, DatagramId, Fragment, Hole, Outcome, Reason }
+import ./settings { Settings }
 
 pub data Run { start: Int, end: Int, bytes: List<u8> }
 
@@ -11,6 +12,7 @@ pub data PlainDatagram {
   has_end: Bool = false,
   is_discarded: Bool = false,
   was_swept: Bool = false,
+  last_progress: Int,
   most_holes: Int = 1,
   blocks: Int = 0,
 }
@@ -19,6 +21,8 @@ pub data PlainDatagram {
 pub data PlainReassembler {
   capacity: Int,
   share: Int,
+  settings: Settings,
+  fragments_seen: Int = 0,
   datagrams: List<PlainDatagram> = [],
   senders_over: List<u32> = [],
   reports: List<Abandoned> = [],
@@ -26,7 +30,12 @@ pub data PlainReassembler {
 
 pub fn PlainReassembler.receive(edit self, fragment: Fragment) -> Outcome {
   id = fragment.id
-  if not @datagrams.any(other => other.id == id) { @datagrams.push(PlainDatagram { id }) }
+  @fragments_seen += 1
+  now = @fragments_seen
+  if not @datagrams.any(other => other.id == id) {
+    @datagrams.push(PlainDatagram { id, last_progress: now })
+  }
+
   edit datagram = @datagrams.first_where(other => other.id == id) else panic("it was just added")
   if datagram.is_discarded { return :discarded }
 
@@ -38,6 +47,7 @@ pub fn PlainReassembler.receive(edit self, fragment: Fragment) -> Outcome {
     return :discarded
   }
 
+  if datagram.gains_from(fragment) { datagram.last_progress = now }
   datagram.add(fragment)
   if datagram.has_end and datagram.holes().is_empty() {
     bytes = datagram.joined()
@@ -81,6 +91,7 @@ fn PlainReassembler.make_room(edit self, growing: DatagramId) {
 fn PlainReassembler.shrink(edit self, growing: DatagramId, spares_sender: Bool) {
   while @blocks() > @capacity {
     others = @datagrams
+      .sorted_by(datagram => if @settings.stalled_first { datagram.last_progress } else { 0 })
       .map(datagram => datagram.id)
       .filter(id => if spares_sender { id.sender != growing.sender } else { id != growing })
     if @senders_over.first() is some(sender) {
@@ -130,6 +141,12 @@ fn PlainDatagram.conflict(self, fragment: Fragment) -> Reason? {
   }
 
   none
+}
+
+fn PlainDatagram.gains_from(self, fragment: Fragment) -> Bool {
+  end = fragment.offset + fragment.payload.size
+  (fragment.is_last and not @has_end)
+    or @holes().any(hole => max(hole.start, fragment.offset) < min(hole.end, end))
 }
 
 fn PlainDatagram.add(edit self, fragment: Fragment) {

@@ -1,9 +1,9 @@
 // Runs interleaved traffic from several senders through pools that are too small for it.
 import random { Rng }
-import reassembly { Abandoned, DatagramId, Fragment, Reason, Reassembler }
+import reassembly { Abandoned, DatagramId, Fragment, Reason }
 import ./plain { PlainReassembler }
+import ./settings { Settings, all_settings }
 
-const secret = [u8(7); 16]
 const senders: [u32; 4] = [0, 1, 2, 3]
 
 // A datagram's size, by its number.
@@ -34,10 +34,10 @@ fn forge(edit rng: Rng, edit packet: List<u8>) {
 }
 
 // Returns the reports that both made. Sizes are in blocks.
-fn compare_with_plain(seed: u32, capacity: Int, share: Int) -> List<Abandoned> {
+fn compare_with_plain(seed: u32, capacity: Int, share: Int, settings: Settings) -> List<Abandoned> {
   var rng = random.new(seed), reports = List<Abandoned>()
-  var real = Reassembler.new(capacity * 256, share * 256, secret)
-  var model = PlainReassembler { capacity, share }
+  var real = settings.receiver(capacity * 256, share * 256)
+  var model = PlainReassembler { capacity, share, settings }
   for _ in 0..60 {
     var burst = honest_burst(edit rng)
     for edit packet in burst {
@@ -61,13 +61,14 @@ fn compare_with_plain(seed: u32, capacity: Int, share: Int) -> List<Abandoned> {
 }
 
 test "it agrees with the plain version" (seed: u32, capacity: u8, share: u8) {
-  _ = compare_with_plain(seed, capacity, share % 64)
+  for settings in all_settings { _ = compare_with_plain(seed, capacity, share % 64, settings) }
 }
 
 test "that comparison meets every reason for abandoning a datagram" {
+  settings = each(all_settings)
   var reports = List<Abandoned>()
   for seed in 0..10 {
-    reports.append(compare_with_plain(u32(seed), 20 + seed * 5, 20))
+    reports.append(compare_with_plain(u32(seed), 20 + seed * 5, 20, settings))
   }
 
   expect Reason.all.all(reason => reports.any(report => report.reason == reason))
@@ -76,7 +77,7 @@ test "that comparison meets every reason for abandoning a datagram" {
 // This knows nothing of how blocks are counted or victims are chosen, so it can't share a mistake
 // with the plain version.
 test "honest senders come to no harm that the rules forbid" (seed: u32, pool: u16, share: u16) {
-  var rng = random.new(seed), real = Reassembler.new(pool, share, secret)
+  var rng = random.new(seed), real = each(all_settings).receiver(pool, share)
   var waiting = Set<DatagramId>()
   for _ in 0..100 {
     for packet in honest_burst(edit rng) {
@@ -122,7 +123,7 @@ test "honest senders come to no harm that the rules forbid" (seed: u32, pool: u1
 data WildPacket { sender: u8, number: u8, place: u32, payload: List<u8> }
 
 test "no header overfills the pool or leaks from it" (packets: List<WildPacket>, pool: u16) {
-  var real = Reassembler.new(pool, pool / 2, secret)
+  var real = each(all_settings).receiver(pool, pool / 2)
   for wild in packets {
     var packet = List<u8>()
     for word in [u32(wild.sender % 3), u32(wild.number % 2), wild.place, u32(wild.payload.size)] {
@@ -144,7 +145,7 @@ test "no header overfills the pool or leaks from it" (packets: List<WildPacket>,
 
 // The claims are about a report's case. This checks its words, against what a caller can see.
 test "all that a report says about a lack of room is true" (seed: u32, pool: u16, share: u16) {
-  var rng = random.new(seed), real = Reassembler.new(pool, share, secret)
+  var rng = random.new(seed), real = each(all_settings).receiver(pool, share)
   for _ in 0..50 {
     for packet in honest_burst(edit rng) {
       fragment = Fragment.decode(packet)

@@ -17,6 +17,12 @@ spec fn Ledger.is_indexed(self, pool: Pool) -> Bool {
 
 spec fn Ledger.is_queued(self, pool: Pool, idle: BlockId?) -> Bool {
   are_in_age_order(@partials, @period, pool.partials, pool.links_of(:all_partials))
+    and are_ranked(
+      @by_progress,
+      @stalled_first,
+      pool.partials,
+      pool.links_of(:partials_by_progress),
+    )
     and are_in_accounts(pool.accounts, pool.partials, pool.links_of(:own_partials), idle)
 }
 
@@ -81,6 +87,15 @@ spec fn are_in_age_order(queue: Queue, period: Period, partials: Partials, links
         }
       }
     }
+}
+
+// The queue by progress has every datagram if it's in use, and otherwise none.
+spec fn are_ranked(queue: Queue, is_in_use: Bool, partials: Partials, links: LinkMap) -> Bool {
+  opaque
+  queue.kind is :partials_by_progress and queue.is_linked(links) and every record: BlockId {
+    queue.has(record) == (is_in_use and partials.has(record))
+      and links.has(record) == queue.has(record)
+  }
 }
 
 // Each account's queue has just its sender's datagrams, and isn't empty.

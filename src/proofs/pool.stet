@@ -90,6 +90,7 @@ spec fn shows_links(blocks: [Block], all_links: SpecMap<Kind, SpecMap<BlockId, L
 spec fn link_in(block: Block, kind: Kind) -> Links? {
   match (kind, block) {
     (:all_partials, :partial(record)) => record.in_pool
+    (:partials_by_progress, :partial(record)) => record.in_progress_order
     (:own_partials, :partial(record)) => record.in_account
     (:accounts_over_share, :account(record)) => record.in_over_share
     else => none
