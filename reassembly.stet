@@ -6,6 +6,7 @@ pub module
 part src/state, src/proofs/state
 
 import ./src/assembly { Assembly, Verdict }
+import ./src/fates
 import ./src/fragments
 import ./src/holes
 import ./src/ledger { Ledger, Partial }
@@ -23,6 +24,7 @@ pub type Invalid = fragments.Invalid
 pub type Mtu = fragments.Mtu
 pub type Offset = fragments.Offset
 pub type Pieces = fragments.Pieces
+pub type Reason = fates.Reason
 pub type Received = received.Received
 
 // A pool's size in bytes. The limit comes from the 32-bit addresses that are used inside it.
@@ -33,15 +35,6 @@ pub type Outcome = delivered(List<u8>) | incomplete | discarded
 
 // The report of a partial datagram that was given up.
 pub data Abandoned { id: DatagramId, reason: Reason }
-
-pub table Reason      | explanation: Str {
-  conflicting_bytes   | "overlapping fragments disagree"
-  conflicting_lengths | "fragments disagree about where it ends"
-  over_share          | "room ran out, and its sender was over its share"
-  pool_full           | "room ran out with nobody over their share"
-  too_large           | "it wouldn't fit even in an empty pool"
-  timed_out           | "it was still incomplete at a second sweep"
-}
 
 pub Abandoned is Shown {
   fn text(self) -> Text {

@@ -342,7 +342,7 @@ pub fn Ledger.begin_period(edit self, pool: ProofOnly<Pool>) {
 
 fn Ledger.hash(self, id: DatagramId) -> Hash { hash_of(@directory.secret, id) }
 
-fn hash_of(secret: [u8; 16], id: DatagramId) -> Hash {
+pub fn hash_of(secret: [u8; 16], id: DatagramId) -> Hash {
   keyed_hash(secret, (u64(id.sender) << 32) | u64(id.number))
 }
 
