@@ -8,6 +8,7 @@ part src/state, src/proofs/state
 import ./src/assembly { Assembly, Verdict }
 import ./src/fates
 import ./src/fragments
+import ./src/history { History }
 import ./src/holes
 import ./src/ledger { Ledger, Partial }
 import ./src/pages { most_blocks_for }
@@ -18,8 +19,10 @@ pub const header_size = fragments.header_size
 pub const max_datagram_size = fragments.max_datagram_size
 
 pub type DatagramId = fragments.DatagramId
+pub type Fate = fates.Fate
 pub type Fragment = fragments.Fragment
 pub type Hole = holes.Hole
+pub type IdLimit = history.IdLimit
 pub type Invalid = fragments.Invalid
 pub type Mtu = fragments.Mtu
 pub type Offset = fragments.Offset
@@ -30,8 +33,9 @@ pub type Received = received.Received
 // A pool's size in bytes. The limit comes from the 32-bit addresses that are used inside it.
 pub type PoolSize = Int where 0 <= it <= 1 << 36
 
-// What became of a fragment's datagram. If it's `discarded`, a report has said why.
-pub type Outcome = delivered(List<u8>) | incomplete | discarded
+// What became of a fragment's datagram. If it's `discarded`, a report has said why. A `duplicate`
+// is a fragment of one that's remembered as delivered.
+pub type Outcome = delivered(List<u8>) | incomplete | discarded | duplicate
 
 // The report of a partial datagram that was given up.
 pub data Abandoned { id: DatagramId, reason: Reason }
@@ -53,12 +57,14 @@ pub type Reassembler { state: State }
 // bytes, and may use more while there's room. The secret is 16 bytes that senders can't guess, such
 // as `Random.bytes(16)`.
 //
-// With `stalled_first`, the datagram that has gone longest without progress is abandoned for room,
-// in place of the oldest.
+// `remember` is how many finished datagrams' ids to keep, so that their late fragments are turned
+// away. Each takes up to 64 bytes outside the pool. With `stalled_first`, the datagram that has
+// gone longest without progress is abandoned for room, in place of the oldest.
 pub fn Reassembler.new(
   pool_size: PoolSize,
   share: Size,
   secret: [u8],
+  remember: IdLimit = 0,
   stalled_first: Bool = false,
 ) -> Reassembler {
   require secret.size == 16
@@ -72,7 +78,7 @@ pub fn Reassembler.new(
   blocks = u32(capacity + spare_blocks)
   pool = Pool.new(blocks)
   ledger = Ledger.new(blocks, share / block_size, stalled_first, key, proof_only(pool))
-  Reassembler { state: State { pool, ledger, capacity } }
+  Reassembler { state: State { pool, ledger, history: History.new(remember, key), capacity } }
 }
 
 // Takes in a fragment, and returns its datagram if that's now complete. It calls `report` for each
@@ -160,6 +166,7 @@ pub fn Reassembler.receive(edit self, fragment: Fragment, report: fn(Abandoned))
   match @state.take_in(fragment, report) {
     :incomplete => :incomplete
     :discarded => :discarded
+    :duplicate => :duplicate
     :whole => :delivered(fragment.payload.list())
     :complete(record) => {
       assembly = @state.pool.partial(record).assembly else panic("a tombstone is never complete")
@@ -173,6 +180,8 @@ pub fn Reassembler.receive(edit self, fragment: Fragment, report: fn(Abandoned))
 // Abandons the datagrams that were already incomplete at the previous sweep. If you call this every
 // 30 seconds, a datagram has from 30 to 60 seconds to arrive. That keeps the remains of an old
 // datagram from being joined to a new one, once its sender has come round to the same number.
+//
+// Before that, it forgets the ids that have been remembered ever since the previous sweep ended.
 pub fn Reassembler.sweep(edit self, report: fn(Abandoned)) {
   spec was = old self
 
@@ -188,6 +197,21 @@ pub fn Reassembler.sweep(edit self, report: fn(Abandoned)) {
 
   @state.forget_reports()
   @state.time_out(report)
+}
+
+// Returns how a datagram finished, or none if its id isn't remembered.
+pub fn Reassembler.fate(self, id: DatagramId) -> Fate? {
+  claim never panics
+
+  @state.history.fate(id)
+}
+
+// Forgets an id, so that its sender can resend under the same number. It touches nothing in the
+// pool, so a disagreement's tombstone still refuses fragments.
+pub fn Reassembler.forget(edit self, id: DatagramId) {
+  claim never panics
+
+  @state.history.forget(id)
 }
 
 // Returns a partial datagram's holes in order, or none if it isn't being rebuilt. Until its last

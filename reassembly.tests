@@ -4,8 +4,14 @@ import random
 data Receiver { reassembler: Reassembler, reports: List<(u32, u32, Reason)> = [] }
 
 // Sizes are in blocks. By default, nobody is ever over their share.
-fn Receiver.new(blocks: Int, share: Int = 1000, stalled_first: Bool = false) -> Receiver {
-  reassembler = Reassembler.new(blocks * block_size, share * block_size, [7; 16], stalled_first)
+fn Receiver.new(
+  blocks: Int,
+  share: Int = 1000,
+  remember: IdLimit = 0,
+  stalled_first: Bool = false,
+) -> Receiver {
+  reassembler =
+    Reassembler.new(blocks * block_size, share * block_size, [7; 16], remember, stalled_first)
   Receiver { reassembler }
 }
 
@@ -29,6 +35,14 @@ fn Receiver.start(edit self, sender: u32, number: u32) {
 
 fn Receiver.can_finish(edit self, sender: u32, number: u32) -> Bool {
   @receive(last(sender, number, 1, "b")) == delivered("ab")
+}
+
+fn Receiver.fate(self, sender: u32, number: u32) -> Fate? {
+  @reassembler.fate(DatagramId { sender, number })
+}
+
+fn Receiver.forget(edit self, sender: u32, number: u32) {
+  @reassembler.forget(DatagramId { sender, number })
 }
 
 fn middle(sender: u32, number: u32, offset: Offset, payload: [u8]) -> Fragment {
@@ -285,4 +299,112 @@ test "a sweep goes by age and reports the oldest first, whichever made progress 
   expect receiver.receive(middle(1, 1, 1, "b")) == :incomplete
   receiver.sweep()
   expect receiver.reports == [(1, 1, :timed_out), (1, 2, :timed_out)]
+}
+
+test "a delivered datagram's fragments are duplicates until its second sweep" {
+  var receiver = Receiver.new(4096, share: 4096, remember: 8)
+  expect receiver.receive(middle(1, 1, 0, "ab")) == :incomplete
+  expect receiver.receive(last(1, 1, 2, "cd")) == delivered("abcd")
+  expect receiver.receive(middle(1, 1, 0, "XY")) == :duplicate
+  expect receiver.reassembler.used() == 0 and receiver.fate(1, 1) == :delivered
+  receiver.sweep()
+  expect receiver.receive(last(1, 1, 0, "abcd")) == :duplicate
+  receiver.sweep()
+  expect receiver.receive(last(1, 1, 0, "abcd")) == delivered("abcd")
+  expect receiver.reports.is_empty()
+}
+
+test "the id that finished first is forgotten first, however lately it was repeated" {
+  var receiver = Receiver.new(4096, share: 4096, remember: 2)
+  outcomes = [u32(1), 2, 1, 3, 2, 1].map(number => receiver.receive(last(1, number, 0, "a")))
+  fresh = delivered("a")
+  expect outcomes == [fresh, fresh, :duplicate, fresh, :duplicate, fresh]
+}
+
+test "an abandoned datagram doesn't start again until the caller forgets it" {
+  var receiver = Receiver.new(7, share: 4096, remember: 8)
+  for number in 1..=3 { receiver.start(1, u32(number)) }
+  expect receiver.reports == [(1, 1, :pool_full)]
+  expect receiver.receive(last(1, 1, 1, "b")) == :discarded
+  expect receiver.fate(1, 1) == :abandoned(:pool_full)
+  receiver.forget(1, 1)
+  expect receiver.receive(last(1, 1, 0, "ab")) == delivered("ab")
+  expect receiver.can_finish(1, 2) and receiver.can_finish(1, 3)
+  expect receiver.reports == [(1, 1, :pool_full)]
+}
+
+test "a datagram that timed out is remembered until the next sweep" {
+  var receiver = Receiver.new(4096, share: 4096, remember: 8)
+  receiver.start(1, 1)
+  for _ in 0..2 { receiver.sweep() }
+  expect receiver.receive(last(1, 1, 1, "b")) == :discarded
+  receiver.sweep()
+  expect receiver.receive(last(1, 1, 1, "b")) == :incomplete
+  expect receiver.reports == [(1, 1, :timed_out)]
+}
+
+fn after_a_late_disagreement() -> Receiver {
+  var receiver = Receiver.new(4096, share: 4096, remember: 8)
+  receiver.start(1, 1)
+  receiver.sweep()
+  expect receiver.receive(middle(1, 1, 0, "X")) == :discarded
+  expect receiver.reports == [(1, 1, :conflicting_bytes)]
+  receiver
+}
+
+test "a disagreement is remembered after its tombstone has gone, but not afresh" {
+  var receiver = after_a_late_disagreement()
+  receiver.sweep()
+  expect receiver.reassembler.used() == 0 and receiver.receive(last(1, 1, 0, "Xb")) == :discarded
+  receiver.sweep()
+  expect receiver.receive(last(1, 1, 0, "Xb")) == delivered("Xb")
+  expect receiver.reports == [(1, 1, :conflicting_bytes)]
+}
+
+test "a tombstone still refuses fragments once its id is forgotten, which it then stays" {
+  var receiver = after_a_late_disagreement()
+  receiver.forget(1, 1)
+  expect receiver.receive(last(1, 1, 0, "Xb")) == :discarded
+  expect receiver.reassembler.used() == 512 and receiver.fate(1, 1) is none
+  receiver.sweep()
+  expect receiver.reassembler.used() == 0 and receiver.fate(1, 1) is none
+}
+
+test "with both settings, a sender's stalled datagram goes first, and each loss is remembered" {
+  var receiver = Receiver.new(11, share: 4, remember: 8, stalled_first: true)
+  receiver.start(1, 1)
+  for number in [u32(1), 2] { receiver.start(2, number) }
+  expect receiver.receive(middle(2, 1, 1, "b")) == :incomplete
+  receiver.start(3, 1)
+  expect receiver.reports == [(2, 2, :over_share), (1, 1, :pool_full)]
+  expect receiver.fate(2, 2) == :abandoned(:over_share)
+  expect receiver.fate(1, 1) == :abandoned(:pool_full)
+  expect receiver.reassembler.used() == 2048
+}
+
+test "forgetting frees a place, and does nothing to an id that isn't remembered" {
+  var receiver = Receiver.new(100, remember: 2)
+  receiver.start(2, 1)
+  for number in [u32(1), 2] { _ = receiver.receive(last(1, number, 0, "a")) }
+  receiver.forget(1, 2)
+  receiver.forget(2, 1)
+  expect receiver.can_finish(2, 1) and receiver.fate(1, 1) == :delivered
+}
+
+test "a sweep that times out more than can be remembered keeps the last that it reported" {
+  var receiver = Receiver.new(100, remember: 2)
+  for number in 1..=3 { receiver.start(1, u32(number)) }
+  for _ in 0..2 { receiver.sweep() }
+  expect [u32(1), 2, 3].filter(number => receiver.fate(1, number) is not none) == [2, 3]
+}
+
+test "by default nothing is remembered" {
+  var receiver = Reassembler.new(1 << 20, 1 << 20, [7; 16])
+  whole = last(1, 1, 0, "a")
+  for _ in 0..2 {
+    expect receiver.receive(whole, _ => {}) == delivered("a")
+  }
+
+  receiver.forget(whole.id)
+  expect receiver.fate(whole.id) is none
 }

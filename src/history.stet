@@ -62,7 +62,7 @@ pub spec fn History.has_kept(self, was: History, id: DatagramId) -> Bool {
 pub spec fn History.has_added(self, was: History, id: DatagramId, fate: Fate) -> Bool {
   was.memory(id) is none
     and if @memory(id) is some(memory) {
-      memory.fate == fate and memory.turn >= was.next_turn() and not @is_stale(id)
+      memory.fate == fate and memory.turn >= was.next_turn() and memory.finished_in == was.period
     } else {
       @is_full_from(was.next_turn())
     }

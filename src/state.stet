@@ -10,12 +10,13 @@ const spare_blocks = 3
 internal type State {
   pool: Pool,
   ledger: Ledger,
+  history: History,
   capacity: Size,
   reports: ProofOnly<SpecMap<DatagramId, Reason>> = proof_only(SpecMap()),
 }
 
 // A `whole` datagram came in one fragment, and has no record.
-internal type Progress = incomplete | discarded | whole | complete(BlockId)
+internal type Progress = incomplete | discarded | duplicate | whole | complete(BlockId)
 
 internal spec fn State.is_ready(self) -> Bool { @is_sound() and @reports.is_empty() }
 
@@ -23,9 +24,19 @@ internal spec fn State.is_ready(self) -> Bool { @is_sound() and @reports.is_empt
 internal inline fn State.take_in(edit self, fragment: Fragment, report: fn(Abandoned)) -> Progress {
   proved require @is_ready()
 
+  match @history.fate(fragment.id) {
+    some(:delivered) => return :duplicate
+    some(:abandoned(_)) => return :discarded
+    none => {}
+  }
+
   start: ProofOnly<State> = proof_only(self)
   record = @ledger.find(@pool, fragment.id) else {
-    if fragment.offset == 0 and fragment.is_last { return :whole }
+    if fragment.offset == 0 and fragment.is_last {
+      @history.add(fragment.id, :delivered)
+      return :whole
+    }
+
     @open(fragment.id)
   }
 
@@ -111,7 +122,7 @@ fn State.hold(
     :discarded => @entry(id) is none
       and @reports.get(id) is some(:over_share | :too_large)
       and @cost_only_others_over_share(start, id)
-    :whole | :complete(_) => false
+    :duplicate | :whole | :complete(_) => false
   }
 
   claim if start.blocks_of(id.sender) + spare_blocks + most_blocks_for(fragment.payload.size)
@@ -234,7 +245,7 @@ fn State.discard(
   :discarded
 }
 
-// Frees a datagram that's complete.
+// Frees a datagram that's complete, and remembers it.
 fn State.close(edit self, record: BlockId, start: ProofOnly<State>) {
   spec id = (old @pool).partials[record].id
 
@@ -244,6 +255,7 @@ fn State.close(edit self, record: BlockId, start: ProofOnly<State>) {
   claim @is_sound() and @has_same_settings(start) and @keeps_others(start, id)
   claim @entry(id) is none and not @reports.has(id)
 
+  @history.add(@pool.partial(record).id, :delivered)
   @ledger.close(edit @pool, record)
 }
 
@@ -256,6 +268,7 @@ fn State.time_out(edit self, report: fn(Abandoned)) {
 
   claim every id: DatagramId { @entry(id) is none or @is_stale(id) }
 
+  @history.forget_stale()
   while @ledger.first_stale(@pool) is some(record) {
     invariant @is_sound() and @has_same_settings(old self)
     invariant every id: DatagramId {
@@ -269,6 +282,7 @@ fn State.time_out(edit self, report: fn(Abandoned)) {
   }
 
   @ledger.begin_period(proof_only(@pool))
+  @history.begin_period()
 }
 
 // Every datagram that's lost for room or for its age goes through here. `growing` is the one that
@@ -309,11 +323,17 @@ fn State.abandon(
   if partial.assembly is not none { @tell(partial.id, reason, report) }
 }
 
-// Every report goes through here, and no call reports a datagram twice.
+// Every report goes through here, so ids are remembered in the order of their reports. No call
+// reports a datagram twice.
 inline fn State.tell(edit self, id: DatagramId, reason: Reason, report: fn(Abandoned)) {
   proved require not @reports.has(id)
-  claim identical(self, State { ..old self, reports: (old @reports).with_entry(id, reason) })
+  claim identical(self, State {
+    ..old self,
+    history: @history,
+    reports: (old @reports).with_entry(id, reason),
+  })
 
+  @history.add(id, :abandoned(reason))
   report(Abandoned { id, reason })
   @reports = proof_only(@reports.with_entry(id, reason))
 }
