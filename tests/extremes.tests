@@ -27,6 +27,7 @@ fn Pair.receive(edit self, fragment: Fragment) -> Outcome {
   expect outcome == @model.receive(fragment)
   expect @reports == @model.reports
   expect @real.holes(fragment.id) == @model.holes(fragment.id)
+  expect @real.fate(fragment.id) == @model.fate(fragment.id)
   expect @real.used_by(fragment.id.sender) == @model.blocks_of(fragment.id.sender) * 256
   outcome
 }

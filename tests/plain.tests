@@ -1,6 +1,6 @@
 // A slow and obvious reassembler to compare the real one with. It keeps every fragment as it came,
 // works out every total afresh, and calls none of the package's code.
-import reassembly { Abandoned, DatagramId, Fragment, Hole, Outcome, Reason }
+import reassembly { Abandoned, DatagramId, Fate, Fragment, Hole, Outcome, Reason }
 import ./settings { Settings }
 
 pub data Run { start: Int, end: Int, bytes: List<u8> }
@@ -17,6 +17,8 @@ pub data PlainDatagram {
   blocks: Int = 0,
 }
 
+pub data Finished { id: DatagramId, fate: Fate, was_swept: Bool = false }
+
 // Sizes are in blocks of 256 bytes, and each list is oldest first.
 pub data PlainReassembler {
   capacity: Int,
@@ -24,12 +26,17 @@ pub data PlainReassembler {
   settings: Settings,
   fragments_seen: Int = 0,
   datagrams: List<PlainDatagram> = [],
+  finished: List<Finished> = [],
   senders_over: List<u32> = [],
   reports: List<Abandoned> = [],
 }
 
 pub fn PlainReassembler.receive(edit self, fragment: Fragment) -> Outcome {
   id = fragment.id
+  if @fate(id) is some(fate) {
+    return if fate is :delivered { :duplicate } else { :discarded }
+  }
+
   @fragments_seen += 1
   now = @fragments_seen
   if not @datagrams.any(other => other.id == id) {
@@ -42,7 +49,7 @@ pub fn PlainReassembler.receive(edit self, fragment: Fragment) -> Outcome {
   if datagram.conflict(fragment) is some(reason) {
     datagram.is_discarded = true
     datagram.blocks = 1
-    @reports.push(Abandoned { id, reason })
+    @report(id, reason)
     @review(id.sender)
     return :discarded
   }
@@ -51,7 +58,8 @@ pub fn PlainReassembler.receive(edit self, fragment: Fragment) -> Outcome {
   datagram.add(fragment)
   if datagram.has_end and datagram.holes().is_empty() {
     bytes = datagram.joined()
-    @forget(id)
+    @remove(id)
+    @remember(id, :delivered)
     return :delivered(bytes)
   }
 
@@ -62,8 +70,18 @@ pub fn PlainReassembler.receive(edit self, fragment: Fragment) -> Outcome {
 }
 
 pub fn PlainReassembler.sweep(edit self) {
+  @finished.retain(known => not known.was_swept)
   for stale in @datagrams.filter(datagram => datagram.was_swept) { @abandon(stale.id, :timed_out) }
   for edit datagram in @datagrams { datagram.was_swept = true }
+  for edit known in @finished { known.was_swept = true }
+}
+
+pub fn PlainReassembler.fate(self, id: DatagramId) -> Fate? {
+  @finished.first_where(known => known.id == id)?.fate
+}
+
+pub fn PlainReassembler.forget(edit self, id: DatagramId) {
+  @finished.retain(known => known.id != id)
 }
 
 pub fn PlainReassembler.holes(self, id: DatagramId) -> List<Hole>? {
@@ -104,13 +122,23 @@ fn PlainReassembler.shrink(edit self, growing: DatagramId, spares_sender: Bool) 
 
 fn PlainReassembler.abandon(edit self, id: DatagramId, reason: Reason) {
   if @datagrams.any(datagram => datagram.id == id and not datagram.is_discarded) {
-    @reports.push(Abandoned { id, reason })
+    @report(id, reason)
   }
 
-  @forget(id)
+  @remove(id)
 }
 
-fn PlainReassembler.forget(edit self, id: DatagramId) {
+fn PlainReassembler.report(edit self, id: DatagramId, reason: Reason) {
+  @reports.push(Abandoned { id, reason })
+  @remember(id, :abandoned(reason))
+}
+
+fn PlainReassembler.remember(edit self, id: DatagramId, fate: Fate) {
+  @finished.push(Finished { id, fate })
+  if @finished.size > @settings.remember { _ = @finished.remove(0) }
+}
+
+fn PlainReassembler.remove(edit self, id: DatagramId) {
   @datagrams.retain(datagram => datagram.id != id)
   @review(id.sender)
 }

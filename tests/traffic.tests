@@ -1,6 +1,6 @@
 // Runs interleaved traffic from several senders through pools that are too small for it.
 import random { Rng }
-import reassembly { Abandoned, DatagramId, Fragment, Reason }
+import reassembly { Abandoned, DatagramId, Fate, Fragment, Reason }
 import ./plain { PlainReassembler }
 import ./settings { Settings, all_settings }
 
@@ -9,6 +9,10 @@ const senders: [u32; 4] = [0, 1, 2, 3]
 // A datagram's size, by its number.
 const sizes = [0, 5, 90, 256, 700, 1500, 8500]
 const noise: List<u8> = List.filled_by(9000, i => u8(i * i % 251))
+
+fn every_id() -> List<DatagramId> {
+  senders.flat_map(sender => List.filled_by(sizes.size, i => DatagramId { sender, number: u32(i) }))
+}
 
 fn contents(id: DatagramId) -> [u8] { noise[id.sender * 10 + id.number..][..sizes[id.number]] }
 
@@ -38,6 +42,10 @@ fn compare_with_plain(seed: u32, capacity: Int, share: Int, settings: Settings) 
   var rng = random.new(seed), reports = List<Abandoned>()
   var real = settings.receiver(capacity * 256, share * 256)
   var model = PlainReassembler { capacity, share, settings }
+
+  // This has its own generator, so that a seed gives the same traffic with any settings.
+  var caller = random.new(~seed)
+  ids = every_id()
   for _ in 0..60 {
     var burst = honest_burst(edit rng)
     for edit packet in burst {
@@ -52,7 +60,14 @@ fn compare_with_plain(seed: u32, capacity: Int, share: Int, settings: Settings) 
       model.sweep()
     }
 
+    if caller.chance(0.3) {
+      id = ids[caller.below(ids.size)]
+      real.forget(id)
+      model.forget(id)
+    }
+
     expect reports == model.reports
+    expect ids.all(id => real.fate(id) == model.fate(id))
     expect real.used() == model.blocks() * 256
     expect senders.all(sender => real.used_by(sender) == model.blocks_of(sender) * 256)
   }
@@ -84,7 +99,7 @@ test "honest senders come to no harm that the rules forbid" (seed: u32, pool: u1
       fragment = Fragment.decode(packet)
       held_before = senders.map(sender => real.used_by(sender))
       var reports = List<Abandoned>()
-      waiting.add(fragment.id)
+      if real.fate(fragment.id) is none { waiting.add(fragment.id) }
       outcome = real.receive(fragment, report => reports.push(report))
       if outcome is :delivered(datagram) {
         expect datagram == contents(fragment.id) and reports.is_empty()
@@ -118,6 +133,39 @@ test "honest senders come to no harm that the rules forbid" (seed: u32, pool: u1
   }
 
   expect waiting.is_empty() and real.used() == 0
+}
+
+// This also knows nothing of the plain version. There's a place for every id, and no sweep.
+test "no datagram finishes twice, and its late fragments cost nothing" (
+  seed: u32,
+  pool: u16,
+  share: u16,
+) {
+  settings = Settings { remember: every_id().size, stalled_first: each(false, true) }
+  var rng = random.new(seed), real = settings.receiver(pool, share)
+  var fates = Map<DatagramId, Fate>()
+  for _ in 0..100 {
+    var burst = honest_burst(edit rng)
+    for edit packet in burst {
+      if rng.chance(0.05) { forge(edit rng, edit packet) }
+      fragment = Fragment.decode(packet)
+      is_late = fates.has(fragment.id)
+      held_before = senders.map(sender => real.used_by(sender))
+      outcome = real.receive(fragment, report => {
+        expect not is_late and not fates.has(report.id)
+        fates[report.id] = :abandoned(report.reason)
+      })
+
+      if is_late {
+        expect outcome == if fates[fragment.id] is :delivered { :duplicate } else { :discarded }
+        expect senders.map(sender => real.used_by(sender)) == held_before
+      } else if outcome is :delivered(_) {
+        fates[fragment.id] = :delivered
+      }
+    }
+  }
+
+  expect every_id().all(id => real.fate(id) == fates.get(id))
 }
 
 data WildPacket { sender: u8, number: u8, place: u32, payload: List<u8> }
