@@ -1,6 +1,6 @@
 // Times the receiver on ordinary and hostile traffic.
 import random { Rng }
-import reassembly { DatagramId, Fragment, Mtu, PoolSize, Reassembler, header_size }
+import reassembly { DatagramId, Fragment, IdLimit, Mtu, PoolSize, Reassembler, header_size }
 
 const mebibyte = 1 << 20
 
@@ -21,8 +21,15 @@ fn traffic(edit rng: Rng, datagram: [u8], mtu: Mtu, count: Int, at_once: Int) ->
   fragments
 }
 
-fn time(name: Str, pool_size: PoolSize, fragments: [Fragment]) {
-  var reassembler = Reassembler.new(pool_size, pool_size / 1000, Random.bytes(16))
+fn time(
+  name: Str,
+  pool_size: PoolSize,
+  fragments: [Fragment],
+  remember: IdLimit = 0,
+  stalled_first: Bool = false,
+) {
+  var reassembler =
+    Reassembler.new(pool_size, pool_size / 1000, Random.bytes(16), remember, stalled_first)
   var delivered = 0, abandoned = 0
   start = Clock.monotonic()
   for fragment in fragments {
@@ -44,4 +51,9 @@ fn main() {
   time("the same, in 4 MiB", 4 * mebibyte, traffic(edit rng, bytes[..8000], 1500, 500_000, 5000))
   time("1 KB at MTU 127, 5,000 at once", pool, traffic(edit rng, bytes[..1000], 127, 300_000, 5000))
   time("4 MB as single bytes", pool, traffic(edit rng, bytes, header_size + 1, 1, 1))
+
+  crowded = traffic(edit rng, bytes[..8000], 1500, 500_000, 5000)
+  time("8 KB, 5,000 at once, stalled first", pool, crowded, stalled_first: true)
+  time("8 KB, 5,000 at once, remembering 65,536", pool, crowded, remember: 1 << 16)
+  time("8 KB, 5,000 at once, remembering 16,777,216", pool, crowded, remember: 1 << 24)
 }
