@@ -175,6 +175,26 @@ pub fn disagreement_discards(
   receiver.receive(second, _ => {}) is :discarded and receiver.receive(third, _ => {}) is :discarded
 }
 
+// A receiver that remembers even one id doesn't deliver a datagram again for its next fragment,
+// whatever that says.
+pub fn delivers_once(edit receiver: Reassembler, first: Fragment, second: Fragment) -> Bool {
+  claim if (old receiver).id_limit() > 0 and first.id == second.id { result }
+
+  if receiver.receive(first, _ => {}) is not :delivered(_) { return true }
+  receiver.receive(second, _ => {}) is :duplicate
+}
+
+// No number is blocked for good. Two sweeps empty the pool, and a third forgets what they timed
+// out.
+pub fn is_delivered_after_three_sweeps(edit receiver: Reassembler, whole: Fragment) -> Bool {
+  claim if whole.offset == 0 and whole.is_last { result }
+
+  receiver.sweep(_ => {})
+  receiver.sweep(_ => {})
+  receiver.sweep(_ => {})
+  receiver.receive(whole, _ => {}) is :delivered(_)
+}
+
 // Two sweeps give the whole pool back, whatever was in it.
 pub fn used_after_two_sweeps(edit receiver: Reassembler) -> Size {
   claim result == 0

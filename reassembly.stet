@@ -50,7 +50,9 @@ pub Abandoned is Shown {
 pub type Reassembler { state: State }
   claim @state.is_sound()
   claim every pub method {
-    @pool_size() == (old self).pool_size() and @share() == (old self).share()
+    @pool_size() == (old self).pool_size()
+      and @share() == (old self).share()
+      and @id_limit() == (old self).id_limit()
   }
 
 // Sets aside all the memory that partial datagrams will use. Each sender has a share of this many
@@ -71,6 +73,7 @@ pub fn Reassembler.new(
   claim never panics
   claim result.pool_size() == pool_size - pool_size % 256 and result.share() == share - share % 256
   claim every id: DatagramId { result.status(id) is :unknown }
+  claim result.id_limit() == remember and every id: DatagramId { result.remembered(id) is none }
 
   var key = [u8(0); 16]
   key.copy_from(secret)
@@ -87,7 +90,7 @@ pub fn Reassembler.receive(edit self, fragment: Fragment, report: fn(Abandoned))
   spec was = old self
   spec id = fragment.id
   spec earlier = was.status(id).received()
-  spec is_refused = was.status(id) is :discarded
+  spec is_refused = was.status(id) is :discarded or was.remembered(id) is not none
   spec disagrees = earlier.disputes_length(fragment) or earlier.disputes_bytes(fragment)
 
   // A datagram is delivered exactly when every byte is present, and it's those bytes.
@@ -102,8 +105,32 @@ pub fn Reassembler.receive(edit self, fragment: Fragment, report: fn(Abandoned))
   }
 
   // A disagreement discards the whole datagram, and its later fragments are refused.
-  claim if disagrees or is_refused {
+  claim if disagrees or was.status(id) is :discarded {
     result is :discarded and @status(id) is :discarded and @is_stale(id) == was.is_stale(id)
+  }
+
+  // A fragment with a remembered id is turned away, and changes nothing.
+  claim (result is :duplicate) == (was.remembered(id) is some(:delivered))
+  claim if was.remembered(id) is not none {
+    result is :duplicate | :discarded and @is_untouched(was)
+  }
+
+  // Nothing is reported under a remembered id.
+  claim every other: DatagramId { was.remembered(other) is none or @reported(other) is none }
+
+  // Just the datagrams that finish are remembered, and as they really finished.
+  claim every other: DatagramId {
+    if other == id and result is :delivered(_) {
+      @learns(was, id, :delivered) and (@remembered(id) is none) == (@id_limit() == 0)
+    } else if @reported(other) is some(reason) {
+      @learns(was, other, :abandoned(reason))
+    } else {
+      @recalls(was, other)
+    }
+  }
+
+  claim every other: DatagramId {
+    @is_expiring(other) == (was.is_expiring(other) and @remembered(other) is not none)
   }
 
   // Its own datagram is reported when it's lost, with the true reason.
@@ -195,6 +222,20 @@ pub fn Reassembler.sweep(edit self, report: fn(Abandoned)) {
 
   claim every id: DatagramId { @status(id) is :unknown or @is_stale(id) }
 
+  // It forgets the ids that were there when the previous sweep ended, and remembers what it
+  // reports.
+  claim every id: DatagramId {
+    if @reported(id) is some(reason) {
+      @learns(was, id, :abandoned(reason))
+    } else if was.is_expiring(id) {
+      @remembered(id) is none
+    } else {
+      @recalls(was, id)
+    }
+  }
+
+  claim every id: DatagramId { @remembered(id) is none or @is_expiring(id) }
+
   @state.forget_reports()
   @state.time_out(report)
 }
@@ -202,6 +243,7 @@ pub fn Reassembler.sweep(edit self, report: fn(Abandoned)) {
 // Returns how a datagram finished, or none if its id isn't remembered.
 pub fn Reassembler.fate(self, id: DatagramId) -> Fate? {
   claim never panics
+  claim result == @remembered(id)
 
   @state.history.fate(id)
 }
@@ -209,7 +251,17 @@ pub fn Reassembler.fate(self, id: DatagramId) -> Fate? {
 // Forgets an id, so that its sender can resend under the same number. It touches nothing in the
 // pool, so a disagreement's tombstone still refuses fragments.
 pub fn Reassembler.forget(edit self, id: DatagramId) {
+  spec was = old self
+
   claim never panics
+  claim @remembered(id) is none
+    and identical(@state, State { ..was.state, history: @state.history })
+  claim every other: DatagramId {
+    other == id
+      or (@remembered(other) == was.remembered(other)
+        and @is_expiring(other) == was.is_expiring(other)
+        and @turn(other) == was.turn(other))
+  }
 
   @state.history.forget(id)
 }
@@ -283,6 +335,31 @@ pub spec fn Reassembler.loses(self, was: Reassembler, id: DatagramId, reason: Re
   }
 }
 
+pub spec fn Reassembler.is_untouched(self, was: Reassembler) -> Bool {
+  identical(@state, State { ..was.state, reports: proof_only(SpecMap()) })
+}
+
+pub spec fn Reassembler.remembered(self, id: DatagramId) -> Fate? {
+  @state.history.memory(id)?.fate
+}
+
+// Of two remembered ids, the one that finished later has the higher turn.
+pub spec fn Reassembler.turn(self, id: DatagramId) -> Int? { @state.history.memory(id)?.turn }
+
+// It has been remembered ever since the latest sweep ended, so the next will forget it.
+pub spec fn Reassembler.is_expiring(self, id: DatagramId) -> Bool { @state.history.is_stale(id) }
+
+// The id wasn't remembered, and now is, unless others from the same call have taken every place.
+pub spec fn Reassembler.learns(self, was: Reassembler, id: DatagramId, fate: Fate) -> Bool {
+  @state.history.has_added(was.state.history, id, fate)
+}
+
+// It knows the same of the id as before, unless ids that finished later have taken every place.
+pub spec fn Reassembler.recalls(self, was: Reassembler, id: DatagramId) -> Bool {
+  @state.history.has_kept(was.state.history, id)
+}
+
+pub spec fn Reassembler.id_limit(self) -> Int { @state.history.limit() }
 pub spec fn Reassembler.pool_size(self) -> Int { @state.capacity * block_size }
 pub spec fn Reassembler.share(self) -> Int { @state.ledger.share * block_size }
 pub spec fn Reassembler.bytes_used(self) -> Int { @state.pool.used * block_size }

@@ -3,7 +3,7 @@
 must not panic
 
 import ./directory { Directory, Hash }
-import ./fates { Fate }
+import ./fates { Fate, Reason }
 import ./fragments { DatagramId }
 import ./ledger { Period, hash_of }
 import ./lineup { Lineup, Place }
@@ -68,6 +68,27 @@ pub spec fn History.has_added(self, was: History, id: DatagramId, fate: Fate) ->
     }
 }
 
+// Since then, just this id has been added.
+pub spec fn History.has_added_only(self, was: History, id: DatagramId, fate: Fate) -> Bool {
+  @continues(was)
+    and @has_added(was, id, fate)
+    and (@memory(id) is none) == (@limit() == 0)
+    and (@is_full() or not was.is_full())
+    and every other: DatagramId { other == id or @has_kept(was, other) }
+}
+
+// Since then, just the ids in these reports have been added.
+pub spec fn History.follows(self, was: History, reports: SpecMap<DatagramId, Reason>) -> Bool {
+  opaque
+  @continues(was) and every id: DatagramId {
+    if reports.get(id) is some(reason) {
+      @has_added(was, id, :abandoned(reason))
+    } else {
+      @has_kept(was, id)
+    }
+  }
+}
+
 pub fn History.new(limit: IdLimit, secret: [u8; 16]) -> History {
   claim result.limit() == limit and every id: DatagramId { result.memory(id) is none }
 
@@ -93,9 +114,7 @@ pub inline fn History.fate(self, id: DatagramId) -> Fate? {
 pub fn History.add(edit self, id: DatagramId, fate: Fate) {
   proved require @memory(id) is none
   claim never allocates
-  claim @continues(old self) and @has_added(old self, id, fate)
-  claim (@memory(id) is none) == (@limit() == 0) and if (old self).is_full() { @is_full() }
-  claim every other: DatagramId { other == id or @has_kept(old self, other) }
+  claim @has_added_only(old self, id, fate)
 
   if @entries.is_empty() { return }
   if @lineup.count == @entries.size {
@@ -168,6 +187,19 @@ fn History.remove(edit self, place: Place) {
   @directory.remove(entry.hash, place)
   @lineup.leave(place)
   @memories = proof_only(@memories.without(entry.id))
+}
+
+pub proof fn History.still_follows(
+  self,
+  was: History,
+  start: History,
+  reports: SpecMap<DatagramId, Reason>,
+  id: DatagramId,
+  reason: Reason,
+) {
+  require was.follows(start, reports) and not reports.has(id) and start.memory(id) is none
+  require @has_added_only(was, id, :abandoned(reason))
+  claim @follows(start, reports.with_entry(id, reason))
 }
 
 // Each remembered id has one place, and the lineup and the hash table have just those.

@@ -262,6 +262,11 @@ pub fn Ledger.note_progress(edit self, edit pool: Pool, record: BlockId) {
     (old pool).links_of(:own_partials),
     pool.links_of(:own_partials),
   )
+  prove @is_indexed(pool)
+  prove are_in_accounts(pool.accounts, pool.partials, pool.links_of(:own_partials), none)
+  prove @is_queued(pool, none)
+  prove @knows_who_is_over(pool)
+  prove @is_balanced(pool)
 }
 
 // Chooses the datagram to abandon when the one in `growing` needs room. Senders that are over their

@@ -52,6 +52,7 @@ internal inline fn State.take_in(edit self, fragment: Fragment, report: fn(Aband
 
 fn State.open(edit self, id: DatagramId) -> BlockId {
   proved require @is_sound() and not @ledger.records.has(id) and @reports.is_empty()
+  proved require @history.memory(id) is none
   claim @is_working_on(result, old self)
     and @is_charged_exactly(result)
     and @pool.partials[result].id == id
@@ -115,6 +116,7 @@ fn State.hold(
   proved require identical(@pool.partials[record].assembly, some(assembly))
     and assembly.awaits(@pool, fragment)
   claim @is_sound() and @has_same_settings(start) and @made_room_fairly(start, id)
+  claim @remembers_reports(start.history)
   claim match result {
     :incomplete => identical(status_of(@entry(id)), :partial(assembly.received))
       and @is_stale(id) == start.is_stale(id)
@@ -137,10 +139,11 @@ fn State.hold(
   @ledger.update(edit @pool, record, assembly, assembly.blocks_needed(@pool, fragment))
   proof stay_sound(old self, self, id)
   proof @ledger.covers(@pool, record)
+  prove @remembers_reports(start.history)
 
   // Even alone in the pool, it would have to leave a block for its sender's account.
   if @pool.partial(record).blocks >= @capacity {
-    @abandon(record, :too_large, report, proof_only(id))
+    @abandon(record, :too_large, report, proof_only(id), proof_only(start.history))
     return :discarded
   }
 
@@ -170,6 +173,7 @@ fn State.make_room(
     and growing.blocks == growing.blocks_held() + assembly.cost(fragment)
 
   claim @has_same_settings(start) and @made_room_fairly(start, id)
+  claim @remembers_reports(start.history)
   claim if not (old self).is_over_share(id.sender) { @spared_sender(start, id) }
   claim if old @ledger.blocks <= @capacity { result and @keeps_others(start, id) }
   claim if result {
@@ -187,6 +191,7 @@ fn State.make_room(
   while @ledger.blocks > @capacity {
     invariant @has_same_settings(start) and @is_sound_but_for(id) and @still_has(record, old self)
     invariant @made_room_fairly(start, id) and @ledger.blocks_without(@pool, growing) <= @capacity
+    invariant @remembers_reports(start.history)
     invariant (old self).is_over_share(id.sender)
       or (@spared_sender(start, id) and not @is_over_share(id.sender))
     invariant if old @ledger.blocks <= @capacity {
@@ -206,6 +211,7 @@ fn State.make_room(
       if victim.is_over_share { :over_share } else { :pool_full },
       report,
       proof_only(id),
+      proof_only(start.history),
     )
     if victim.record == record { return false }
   }
@@ -235,12 +241,13 @@ fn State.discard(
   claim status_of(@entry(id)) is :discarded
     and @is_stale(id) == start.is_stale(id)
     and @reports.get(id) == reason
+  claim @remembers_reports(start.history)
 
   partial = copy @pool.partial(record)
   assembly = partial.assembly else panic("a datagram is only discarded once")
   assembly.free(edit @pool)
   @ledger.update(edit @pool, record, none, 1 - partial.blocks)
-  @tell(partial.id, reason, report)
+  @tell(partial.id, reason, report, proof_only(start.history))
   proof stay_sound(old self, self, id)
   :discarded
 }
@@ -254,6 +261,7 @@ fn State.close(edit self, record: BlockId, start: ProofOnly<State>) {
   claim never allocates
   claim @is_sound() and @has_same_settings(start) and @keeps_others(start, id)
   claim @entry(id) is none and not @reports.has(id)
+  claim @history.has_added_only(start.history, id, :delivered)
 
   @history.add(@pool.partial(record).id, :delivered)
   @ledger.close(edit @pool, record)
@@ -268,9 +276,23 @@ fn State.time_out(edit self, report: fn(Abandoned)) {
 
   claim every id: DatagramId { @entry(id) is none or @is_stale(id) }
 
+  claim @history.limit() == (old @history).limit()
+  claim every id: DatagramId {
+    if @reports.get(id) is some(reason) {
+      @history.has_added(old @history, id, :abandoned(reason))
+    } else if (old @history).is_stale(id) {
+      @history.memory(id) is none
+    } else {
+      @history.has_kept(old @history, id)
+    }
+  }
+
+  claim every id: DatagramId { @history.memory(id) is none or @history.is_stale(id) }
+
   @history.forget_stale()
+  start: ProofOnly<History> = proof_only(@history)
   while @ledger.first_stale(@pool) is some(record) {
-    invariant @is_sound() and @has_same_settings(old self)
+    invariant @is_sound() and @has_same_settings(old self) and @remembers_reports(start)
     invariant every id: DatagramId {
       @keeps(old self, id) or ((old self).is_stale(id) and @loses(old self, id, :timed_out))
     }
@@ -278,7 +300,7 @@ fn State.time_out(edit self, report: fn(Abandoned)) {
     decreases @ledger.blocks
 
     proof @ledger.covers(@pool, record)
-    @abandon(record, :timed_out, report, proof_only(@pool.partials[record].id))
+    @abandon(record, :timed_out, report, proof_only(@pool.partials[record].id), start)
   }
 
   @ledger.begin_period(proof_only(@pool))
@@ -286,18 +308,21 @@ fn State.time_out(edit self, report: fn(Abandoned)) {
 }
 
 // Every datagram that's lost for room or for its age goes through here. `growing` is the one that
-// may be out of step with the pool.
+// may be out of step with the pool, and `start` is the history before this call's first report.
 fn State.abandon(
   edit self,
   record: BlockId,
   reason: Reason,
   report: fn(Abandoned),
   growing: ProofOnly<DatagramId>,
+  start: ProofOnly<History>,
 ) {
   spec was = old self
   spec lost = was.pool.partials[record]
 
   proved require @is_sound_but_for(growing) and @can_free(record) and not @reports.has(lost.id)
+  proved require @remembers_reports(start)
+    and (lost.assembly is none or start.memory(lost.id) is none)
 
   // The reason is true at the moment of each loss. So nobody within their share loses a datagram
   // for room while anyone is over theirs, unless it could never have fit.
@@ -311,6 +336,7 @@ fn State.abandon(
 
   claim @is_sound_but_for(if lost.id == growing { none } else { some(growing) })
     and @lost_only(was, lost.id, reason)
+  claim @remembers_reports(start)
   claim @ledger.blocks == was.ledger.blocks_without(was.pool, lost)
   claim @pool.used - @ledger.blocks
     == was.pool.used - was.ledger.blocks + lost.blocks - lost.blocks_held()
@@ -320,13 +346,20 @@ fn State.abandon(
   @ledger.close(edit @pool, record)
 
   // A tombstone's datagram was reported when it was discarded.
-  if partial.assembly is not none { @tell(partial.id, reason, report) }
+  if partial.assembly is not none { @tell(partial.id, reason, report, start) }
 }
 
 // Every report goes through here, so ids are remembered in the order of their reports. No call
 // reports a datagram twice.
-inline fn State.tell(edit self, id: DatagramId, reason: Reason, report: fn(Abandoned)) {
-  proved require not @reports.has(id)
+inline fn State.tell(
+  edit self,
+  id: DatagramId,
+  reason: Reason,
+  report: fn(Abandoned),
+  start: ProofOnly<History>,
+) {
+  proved require not @reports.has(id) and @remembers_reports(start) and start.memory(id) is none
+  claim @remembers_reports(start) and @history.has_added_only(old @history, id, :abandoned(reason))
   claim identical(self, State {
     ..old self,
     history: @history,
@@ -334,6 +367,7 @@ inline fn State.tell(edit self, id: DatagramId, reason: Reason, report: fn(Aband
   })
 
   @history.add(id, :abandoned(reason))
+  proof @history.still_follows(old @history, start, @reports, id, reason)
   report(Abandoned { id, reason })
   @reports = proof_only(@reports.with_entry(id, reason))
 }

@@ -26,6 +26,7 @@ spec fn State.is_sound_but_for(self, unsettled: DatagramId?) -> Bool {
   @pool.size() == @capacity + spare_blocks
     and @pool.size() <= max_blocks
     and @ledger.is_valid(@pool)
+    and @remembers_only_the_finished()
     and every id: DatagramId {
       if @entry(id) is some(partial) and unsettled != id {
         partial.id == id
@@ -36,6 +37,17 @@ spec fn State.is_sound_but_for(self, unsettled: DatagramId?) -> Bool {
       }
     }
 }
+
+// All that the pool can have of a remembered datagram is a tombstone.
+spec fn State.remembers_only_the_finished(self) -> Bool {
+  every id: DatagramId {
+    if @entry(id) is some(partial) and @history.memory(id) is some(memory) {
+      partial.assembly is none and memory.fate is :abandoned(_)
+    }
+  }
+}
+
+spec fn State.remembers_reports(self, start: History) -> Bool { @history.follows(start, @reports) }
 
 spec fn State.has_same_settings(self, start: State) -> Bool {
   @capacity == start.capacity
@@ -61,6 +73,7 @@ spec fn State.is_working_on(self, record: BlockId, start: State) -> Bool {
     and (start.entry(partial.id) is none or start.ledger.records.get(partial.id) == record)
     and @is_stale(partial.id) == start.is_stale(partial.id)
     and @reports.is_empty()
+    and identical(@history, start.history)
     and @keeps_others(start, partial.id)
     and (every sender: u32 {
       sender == partial.id.sender or @blocks_of(sender) == start.blocks_of(sender)
@@ -163,5 +176,6 @@ proof fn stay_sound(was: State, now: State, id: DatagramId) {
   require was.is_sound_but_for(id) and now.capacity == was.capacity
   require now.ledger.changed_only(now.pool, was.ledger, was.pool, id)
     and now.pool.keeps_all_but(was.pool, id)
+  require now.remembers_only_the_finished()
   claim now.is_sound_but_for(id)
 }
