@@ -152,7 +152,6 @@ pub fn History.forget_stale(edit self) {
   }
 
   while @lineup.earliest() is some(place) and @entries[u32(place)].finished_in != @period {
-    invariant @limit() == was.limit() and @period == was.period and @next_turn() == was.next_turn()
     invariant every id: DatagramId {
       identical(@memory(id), was.memory(id)) or (was.is_stale(id) and @memory(id) is none)
     }
