@@ -40,9 +40,11 @@ a lost fragment and a forged one.
 | `Fragment.whole(id, bytes)` | Makes one fragment of a datagram, which can have up to 2^31 - 1 bytes. |
 | `fragment.split(mtu)` | Yields pieces whose packets fit a link, without copying. |
 | `fragment.encode()`, `Fragment.decode(packet)` | Write and read a packet. Its 16-byte header is described in src/fragments.stet. For another format, build each `Fragment` from its fields, which panics if it ends past that size. |
-| `Reassembler.new(pool_size, share, secret)` | Sets the pool aside. Both sizes are in bytes. The secret keys its hash table. |
-| `receive(fragment, report)` | Returns `:delivered(bytes)`, `:incomplete` or `:discarded`, and reports each datagram that it abandons. |
-| `sweep(report)` | Abandons what was already incomplete at the previous sweep. |
+| `Reassembler.new(pool_size, share, secret)` | Sets the pool aside. Both sizes are in bytes. The secret keys its hash tables. It also takes `remember` and `stalled_first`, which are described below. |
+| `receive(fragment, report)` | Returns `:delivered(bytes)`, `:incomplete`, `:discarded` or `:duplicate`, and reports each datagram that it abandons. |
+| `sweep(report)` | Forgets the ids that have been remembered ever since the previous sweep ended, and then abandons what was already incomplete at it. |
+| `fate(id)` | Returns `:delivered` or `:abandoned(reason)`, or none if the id isn't remembered. |
+| `forget(id)` | Forgets an id, so that its sender can resend under the same number. A disagreement's tombstone stays in the pool, and refuses fragments until it leaves. |
 | `holes(id)`, `used()`, `used_by(sender)` | Say what's missing from a datagram, and how much of the pool is in use. |
 
 ## Why a datagram is abandoned
@@ -51,21 +53,57 @@ a lost fragment and a forged one.
 | `conflicting_bytes` | Overlapping fragments disagree. Overlaps that agree are fine. |
 | `conflicting_lengths` | Fragments disagree about where it ends. |
 | `over_share` | Room ran out, and its sender was over its share. A sender may exceed its share while there's room. |
-| `pool_full` | Room ran out with nobody over their share. The oldest goes, unless it's the one that needs the room. |
+| `pool_full` | Room ran out with nobody over their share. The oldest goes, or with `stalled_first` the one that has gone longest without progress, unless it's the one that needs the room. |
 | `too_large` | It wouldn't fit even in an empty pool. |
 | `timed_out` | It was still incomplete at a second sweep. |
 
-As with IP, a datagram whose fragments all arrive twice may be delivered twice, and a sender shouldn't
-reuse a number until two sweeps after its last fragment could have arrived. There's no checksum or
-signature, so damage is only noticed where fragments overlap, and a packet's sender is taken on
-trust. If you know better who sent it, put that in the fragment's id.
+As with IP, a datagram whose fragments all arrive twice may be delivered twice, unless its id is
+remembered. A sender shouldn't reuse a number until two sweeps after its last fragment could have
+arrived, or three if ids are remembered. There's no checksum or signature, so damage is only noticed
+where fragments overlap, and a packet's sender is taken on trust. If you know better who sent it, put
+that in the fragment's id.
+
+## Overload and late fragments
+Two independent settings keep a receiver delivering when its pool is too small. Both are off by
+default. To use them, add `remember: 4096` or `stalled_first: true` to the call of `new`. This is what
+they do for 3,000 datagrams that need 1,233 KiB at their peak, in a 1,024 KiB pool
+(tests/overload.tests):
+
+| `remember` | `stalled_first` | Delivered | Reports |
+|-:|-|-:|-:|
+| 0 | false | 286 | 5,334 |
+| 0 | true | 648 | 5,299 |
+| 4,096 | false | 1,663 | 1,337 |
+| 4,096 | true | 2,303 | 697 |
+
+**`remember`** is how many ids of finished datagrams to keep, up to 16,777,216. Use it if the pool may
+fill, or if links repeat packets. A datagram finishes when it's delivered or reported. While its id
+is remembered, its fragments come back `:duplicate` if it was delivered and otherwise `:discarded`,
+without being compared, reported or given any room.
+- **How many.** Remember at least as many as can finish, at the busiest, while one datagram's
+  fragments are still arriving. Count those that are abandoned, and those of a single fragment. A
+  sweep forgets an id within two intervals, so there's no use for more than finish in that time.
+- **A flood can push ids out early.** When there's no place for another, the id that finished first
+  is forgotten, whoever sent it, and one 16-byte packet is enough to take a place. So this doesn't
+  stop a replay: a forgotten datagram can be delivered or reported again.
+- **Senders wait a sweep longer to reuse a number,** which is three after its last fragment could
+  have arrived: the second may time it out, and the third forgets that. That's 90 seconds if you sweep
+  every 30. Any sooner, the new datagram may be turned away with no report, unless you call
+  `forget(id)`. If you never sweep, an id stays until it's pushed out.
+
+**`stalled_first`** abandons the datagram that has gone longest without progress, wherever the oldest
+would go for room. Progress is a first fragment, a missing byte or a first end mark, and never a
+repeat or a disagreement. Use it if the pool may fill while many datagrams arrive together, since the
+oldest is then often the nearest to done. It does most along with `remember`. A sender can keep its
+datagram's place by trickling new bytes, but shares still decide who pays, and sweeps still go by age.
 
 ## Memory and speed
 The pool is made of 256-byte blocks, and bookkeeping counts toward a share. A partial datagram takes
 a block for its record, one for every 13 holes, one for each 256-byte page that it has bytes in, and
 about one more for every 32 pages. Each sender takes one too. Block tags and the hash table add a
 fixed 9% to `pool_size`. Make the pool large enough for all the datagrams that are in flight
-together, since hardly any finish in one that's many times too small.
+together, since hardly any finish in one that's many times too small. Each id that can be remembered
+takes 44 bytes, which `new` sets aside outside the pool and the shares.
 
 These times are from bench/main.stet, on one core, with a 64 MiB pool:
 
@@ -76,14 +114,18 @@ These times are from bench/main.stet, on one core, with a 64 MiB pool:
 | 1 KB datagrams at MTU 127, 5,000 at once | 200 ns | 0.5 GB/s |
 | 4 MB as single bytes, which leaves a million holes | 870 ns | |
 
+Those are with neither setting. On a slower and noisier machine, `stalled_first` added 10 to 60% to
+the second row, and `remember` from nothing to 60%, whether it was 65,536 or 16,777,216.
+
 ## What's proved
 These hold for any fragments, at any offsets, from any number of senders, and for any pool size,
-share and secret. The claims are in reassembly.stet and proved.stet, and src/received.stet says what
-they mean by a whole datagram and a disagreement.
+share, secret and settings. The claims are in reassembly.stet and proved.stet. src/received.stet says
+what they mean by a whole datagram and a disagreement, and src/history.stet by remembering.
 
 - **Delivery.** A datagram is delivered exactly when its end and every byte have arrived without a
-  disagreement, and it's those bytes. What arrived before a datagram was abandoned doesn't count. If
-  all its fragments are true, it's the original, however they were split, shuffled or repeated.
+  disagreement, and it's those bytes. What arrived before a datagram was abandoned doesn't count, and
+  nor does a fragment that's turned away. If all its fragments are true, it's the original, however
+  they were split, shuffled or repeated.
 - **Disagreement.** A fragment that disagrees with what's held, on a byte or on the end, discards the
   whole datagram. Later fragments are refused until a sweep or a lack of room removes the tombstone.
 - **Shares.** At the moment that a datagram is abandoned to make room, the pool is really full, and
@@ -95,12 +137,20 @@ they mean by a whole datagram and a disagreement.
   reason that's true, and nothing else is reported. Nothing is lost for room while the pool has space
   for the fragment's bytes, a sixteenth more and 6 KiB. A sweep takes exactly the datagrams that were
   there at the previous one.
+- **Remembering.** While an id is remembered, nothing under it is delivered or reported, and its
+  fragments change nothing. They're duplicates exactly if it was delivered. Each datagram that's
+  delivered or reported is remembered with that fate, if there are places enough for all that finish
+  in that call, and no other id is. `fate` returns what's remembered.
+- **Forgetting.** An id is only forgotten by `forget`, by a sweep if it has been remembered ever since
+  the previous one ended, or when every place is taken by ids that finished later. The first two
+  always forget it, and `forget` changes no other id and nothing in the pool. After three sweeps in
+  a row, any number can be used again.
 - **The pool.** `used()` is the true count of its blocks, and never passes `pool_size`. A sender is
   charged for just the blocks that it has. All are given back when their datagrams leave, and two
   sweeps empty the pool. During `receive`, it may use the three spare blocks that `new` sets aside.
 - **No crash.** No packet can make `decode` or `receive` panic or loop forever, and nor can `sweep`.
-  `holes`, `used` and `used_by` can't panic, and nor can `new`, given valid sizes and a
-  16-byte secret.
+  `holes`, `fate`, `forget`, `used` and `used_by` can't panic, and nor can `new`, given valid sizes
+  and a 16-byte secret.
 - **No heap.** `sweep` never uses the heap, and `receive` only does in a call that delivers.
 - **Holes.** `holes` lists exactly the runs of missing bytes, in order.
 - **Splitting.** Every piece fits the link and says truly where its bytes belong, and the pieces, end
@@ -116,16 +166,18 @@ they mean by a whole datagram and a disagreement.
 - The claim that `receive` doesn't use the heap is on `State.take_in`, which is all of it but the
   few lines that hand over a finished datagram.
 
-A program that imports the package proves the inner claims again, which takes about a minute once.
+A program that imports the package proves the inner claims again, which takes two or three minutes once.
 `sh slow/importer.sh` checks that it can, with the example above. Run it after changing a proof.
 
 ## What's only tested
-- Which datagram goes, among those that the rule on shares allows: the oldest first, and the sender
-  that went over first.
+- Which datagram goes, among those that the rule on shares allows: the oldest or the most stalled
+  first, and the sender that went over first.
+- That the ids which finish in one call are forgotten in the order of their reports.
 - The exact number of blocks that a datagram takes, and that a repeated fragment needs no room.
 - The header's layout, that `decode` ignores a link's padding, and the words of a report.
 
-tests/ compares outcomes, holes, reports and charges with a plain version, on ordinary and forged
-traffic, at offsets up to the largest, and with up to 257 senders. test/scale.stet runs 10,000
-datagrams at once and half a million holes, and slow/largest.stet the largest datagram. Speed is only
-measured, by bench/main.stet.
+tests/ compares outcomes, holes, reports, fates and charges with a plain version, with and without
+each setting, on ordinary and forged traffic, at offsets up to the largest, and with up to 257
+senders. test/scale.stet runs 10,000 datagrams at once and half a million holes,
+test/remembering.stet the most ids, and slow/largest.stet the largest datagram. Speed is only
+measured, by bench/main.stet, and an id's 44 bytes were measured by hand.
