@@ -1,7 +1,10 @@
 # Notes
 
 ## Open questions
-None.
+- Should a pin outrank shares? The ticket passes over the pinned datagram whenever one has to go, but
+  rule 4, from SPEC.md, makes a sender over its share lose its datagrams first. Rule 4 is kept: the
+  pinned datagram goes as `over_share` if it alone puts its sender over its share, and no other sender
+  is over theirs. So a pin only makes sure of a datagram that fits in a share.
 
 ## Rules that must always hold
 These hold with any settings.
@@ -22,6 +25,8 @@ These hold with any settings.
     caller, by a sweep if it has been remembered ever since the previous one ended, or as the first
     to have finished when there's no place for another.
 11. Sweeping never uses the heap, and receiving only does for a datagram that it delivers.
+12. Only the caller sets a pin, and it never outlives its datagram.
+13. A receiver that never pins gives the same answers, as fast, as if there were no pins.
 
 ## Other rules
 - The caller sets one share for all senders. None is reserved, so a crowd of made-up senders can
@@ -32,8 +37,18 @@ These hold with any settings.
   its share, and then the next. It pays even if the fragment is then refused.
 - A datagram's age runs from its first fragment. The oldest goes first for room, or with
   `stalled_first`, the one that has gone longest without progress. The one that needs the room is
-  passed over, unless its sender has to pay and would still have to after losing all its others.
-  Then it goes alone, and those stay.
+  passed over, unless its sender has to pay and would still have to after losing all its others that
+  aren't pinned. Then it goes alone, and those stay.
+- The caller can pin one datagram that's being rebuilt, and pinning another moves the pin. Pinning
+  any other id fails and changes nothing. Pinning and unpinning change only the pin, and use no heap.
+- The pinned datagram is passed over for room, and the next in line goes. If its sender is over its
+  share with nothing else to lose, the next sender that's over pays, even if the pinned one then has
+  to go too. It still times out, is discarded for a disagreement, and can be `too_large`.
+- A datagram that can't fit in the pool beside the pinned one goes itself, unless rule 4 takes the
+  pinned one. It's reported as `over_share` if its sender is over its share, and else as `pool_full`.
+- If the pinned datagram needs room, and its sender would still have to pay after losing all its
+  others, the other senders that are over their share pay before it does, whenever they went over.
+  Its sender's others only go once that would save it, which keeps rule 8.
 - A datagram makes progress with its first fragment, and with each that brings a missing byte or its
   first end mark, and doesn't disagree. Sweeps go by age whatever the settings, oldest first.
 - A repeated fragment, one that completes its datagram, and a whole datagram need no room.
