@@ -266,6 +266,21 @@ pub fn Reassembler.forget(edit self, id: DatagramId) {
   @state.history.forget(id)
 }
 
+// Pins a datagram in place of any other, until it's delivered or reported. Returns false, and
+// changes nothing, if it isn't being rebuilt.
+pub fn Reassembler.pin(edit self, id: DatagramId) -> Bool {
+  record = @state.ledger.find(@state.pool, id) else return false
+  if @state.pool.partial(record).assembly is none { return false }
+  @state.pinned = id
+  true
+}
+
+// Ends the pin, if there is one. Its datagram has the place in line that it would have had anyway.
+pub fn Reassembler.unpin(edit self) { @state.pinned = none }
+
+// Returns the pinned datagram's id, or none if there's no pin.
+pub fn Reassembler.pinned(self) -> DatagramId? { @state.pinned }
+
 // Returns a partial datagram's holes in order, or none if it isn't being rebuilt. Until its last
 // fragment arrives, the last hole runs to `max_datagram_size`.
 pub fn Reassembler.holes(self, id: DatagramId) -> List<Hole>? {

@@ -45,6 +45,12 @@ fn Receiver.forget(edit self, sender: u32, number: u32) {
   @reassembler.forget(DatagramId { sender, number })
 }
 
+fn Receiver.pin(edit self, sender: u32, number: u32) -> Bool {
+  @reassembler.pin(DatagramId { sender, number })
+}
+
+fn Receiver.pinned(self) -> (u32, u32)? { @reassembler.pinned().map(id => (id.sender, id.number)) }
+
 fn middle(sender: u32, number: u32, offset: Offset, payload: [u8]) -> Fragment {
   Fragment { id: DatagramId { sender, number }, offset, is_last: false, payload }
 }
@@ -407,4 +413,49 @@ test "by default nothing is remembered" {
 
   receiver.forget(whole.id)
   expect receiver.fate(whole.id) is none
+}
+
+test "only a datagram that's being rebuilt can be pinned, and a failure leaves the earlier pin" {
+  var receiver = Receiver.new(100, remember: each(0, 8))
+  receiver.reassembler.unpin()
+  for number in 1..=3 { receiver.start(1, u32(number)) }
+  expect receiver.pinned() is none
+  expect receiver.pin(1, 1)
+  expect receiver.can_finish(1, 2)
+  expect receiver.receive(middle(1, 3, 0, "X")) == :discarded
+  for number in 2..=4 { expect not receiver.pin(1, u32(number)) }
+  expect receiver.pinned() == (1, 1)
+}
+
+test "a pin ends with a delivery, and a later datagram with that id isn't pinned" {
+  var receiver = Receiver.new(7)
+  receiver.start(1, 1)
+  expect receiver.pin(1, 1) and receiver.can_finish(1, 1)
+  receiver.start(1, 1)
+  expect receiver.pinned() is none
+}
+
+test "a pinned datagram still times out, which ends the pin" {
+  var receiver = Receiver.new(7, share: 4096)
+  receiver.start(1, 1)
+  receiver.sweep()
+  expect receiver.pin(1, 1)
+  receiver.sweep()
+  expect receiver.reports == [(1, 1, :timed_out)] and receiver.pinned() is none
+  for number in 1..=3 {
+    receiver.start(1, u32(number))
+    expect receiver.pinned() is none
+  }
+
+  expect receiver.reports == [(1, 1, :timed_out), (1, 1, :pool_full)]
+}
+
+test "a pinned datagram is still discarded for a disagreement, and its tombstone gives way" {
+  var receiver = Receiver.new(7, share: 4096)
+  receiver.start(1, 1)
+  expect receiver.pin(1, 1)
+  expect receiver.receive(middle(1, 1, 0, "X")) == :discarded
+  expect receiver.pinned() is none and not receiver.pin(1, 1)
+  for number in [u32(2), 3] { receiver.start(1, number) }
+  expect receiver.reports == [(1, 1, :conflicting_bytes)] and receiver.reassembler.used() == 1792
 }

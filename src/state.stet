@@ -12,6 +12,7 @@ internal type State {
   ledger: Ledger,
   history: History,
   capacity: Size,
+  pinned: DatagramId? = none,
   reports: ProofOnly<SpecMap<DatagramId, Reason>> = proof_only(SpecMap()),
 }
 
@@ -263,7 +264,7 @@ fn State.close(edit self, record: BlockId, start: ProofOnly<State>) {
   claim @entry(id) is none and not @reports.has(id)
   claim @history.has_added_only(start.history, id, :delivered)
 
-  @history.add(@pool.partial(record).id, :delivered)
+  @finish(@pool.partial(record).id, :delivered)
   @ledger.close(edit @pool, record)
 }
 
@@ -363,13 +364,20 @@ inline fn State.tell(
   claim identical(self, State {
     ..old self,
     history: @history,
+    pinned: if old @pinned == id { none } else { old @pinned },
     reports: (old @reports).with_entry(id, reason),
   })
 
-  @history.add(id, :abandoned(reason))
+  @finish(id, :abandoned(reason))
   proof @history.still_follows(old @history, start, @reports, id, reason)
   report(Abandoned { id, reason })
   @reports = proof_only(@reports.with_entry(id, reason))
+}
+
+// Remembers how a partial datagram finished, and ends its pin if it has it.
+inline fn State.finish(edit self, id: DatagramId, fate: Fate) {
+  @history.add(id, fate)
+  if @pinned == id { @pinned = none }
 }
 
 // This only changes what proofs know.
