@@ -268,6 +268,9 @@ pub fn Reassembler.forget(edit self, id: DatagramId) {
 
 // Pins a datagram in place of any other, until it's delivered or reported. Returns false, and
 // changes nothing, if it isn't being rebuilt.
+//
+// When a datagram has to go for room, the pinned one is passed over. But shares come first, so it
+// can still be lost if it alone puts its sender over its share.
 pub fn Reassembler.pin(edit self, id: DatagramId) -> Bool {
   record = @state.ledger.find(@state.pool, id) else return false
   if @state.pool.partial(record).assembly is none { return false }

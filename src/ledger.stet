@@ -271,11 +271,19 @@ pub fn Ledger.note_progress(edit self, edit pool: Pool, record: BlockId) {
 
 // Chooses the datagram to abandon when the one in `growing` needs room. Senders that are over their
 // share pay first, in the order that they went over it. `growing` is making progress, so it's only
-// chosen if its sender has to pay, and would still have to after losing everything else.
-pub fn Ledger.choose_victim(self, pool: Pool, growing: BlockId, capacity: Size) -> Victim {
+// chosen if losing others wouldn't save it. `pinned` is only chosen if its sender has to pay, and
+// nobody else who's over their share can.
+pub fn Ledger.choose_victim(
+  self,
+  pool: Pool,
+  growing: BlockId,
+  pinned: BlockId?,
+  capacity: Size,
+) -> Victim {
   spec needy = pool.partials[growing]
 
   proved require @is_valid(pool) and pool.partials.has(growing)
+  proved require if pinned is some(record) { pool.partials.has(record) }
   proved require needy.blocks < capacity < @blocks
   claim never allocates
   claim pool.partials.get(result.record) is some(victim)
@@ -283,36 +291,73 @@ pub fn Ledger.choose_victim(self, pool: Pool, growing: BlockId, capacity: Size) 
     and if result.is_over_share {
       @blocks_of(pool, victim.id.sender) > @share
     } else {
-      not @is_anyone_over(pool) and result.record != growing
+      not @is_anyone_over(pool)
     }
 
-  claim if pool.partials[result.record].id.sender == needy.id.sender {
-    (result.record == growing) == @is_unaffordable(pool, needy, capacity)
+  claim if pool.partials[result.record].id.sender == needy.id.sender or not result.is_over_share {
+    (result.record == growing) == @is_hopeless(pool, growing, pinned, capacity)
   }
 
   proof @covers(pool, growing)
   proof @over_share.first_is_earliest(pool.links_of(:accounts_over_share))
-  if @over_share.first is some(account) {
-    payer = pool.account(account)
-    partial = pool.partial(growing)
-    if account == partial.account {
-      others = payer.blocks - 1 - partial.blocks
-      if payer.blocks - others > @share and @blocks - others > capacity {
-        return Victim { record: growing, is_over_share: true }
-      }
-
-      proof @has_sibling(pool, growing)
+  if @over_share.first is some(payer) {
+    var record = @next_loss(pool, payer, growing, pinned, capacity)
+    if record == pinned and @over_share.first_except(pool, payer) is some(next_payer) {
+      record = @next_loss(pool, next_payer, growing, pinned, capacity)
     }
 
-    proof payer.partials.first_is_earliest(pool.links_of(:own_partials))
-    first = payer.partials.first_except(pool, growing) else panic("the payer has another datagram")
-    return Victim { record: first, is_over_share: true }
+    return Victim { record, is_over_share: true }
+  }
+
+  if pinned is not none and @is_hopeless(pool, growing, pinned, capacity) {
+    return Victim { record: growing, is_over_share: false }
   }
 
   proof @is_not_alone(pool, growing)
   queue = if @stalled_first { @by_progress } else { @partials }
-  record = queue.first_except(pool, growing) else panic("a datagram that's alone fits the pool")
+  record = queue.first_except(pool, growing, pinned) else panic("those two alone fit the pool")
   Victim { record, is_over_share: false }
+}
+
+// Returns the datagram that a sender who's over its share would lose next.
+fn Ledger.next_loss(
+  self,
+  pool: Pool,
+  payer: BlockId,
+  growing: BlockId,
+  pinned: BlockId?,
+  capacity: Size,
+) -> BlockId {
+  if payer == pool.partial(growing).account and @is_hopeless(pool, growing, pinned, capacity) {
+    return growing
+  }
+
+  own = pool.account(payer).partials
+  own.first_except(pool, growing, pinned) else pinned else panic("the payer has another datagram")
+}
+
+// Returns whether `growing` would have to go even if its sender lost all its others but `pinned`.
+// That's asked before each loss, so that those aren't lost for a fragment that's then refused.
+fn Ledger.is_hopeless(
+  self,
+  pool: Pool,
+  growing: BlockId,
+  pinned: BlockId?,
+  capacity: Size,
+) -> Bool {
+  partial = pool.partial(growing)
+  var kept = 1 + partial.blocks, kept_by_others = 0
+  if pinned is some(record) and record != growing {
+    spared = pool.partial(record)
+    if spared.account == partial.account {
+      kept += spared.blocks
+    } else if 1 + spared.blocks <= @share {
+      kept_by_others = 1 + spared.blocks
+    }
+  }
+
+  freed = pool.account(partial.account).blocks - kept
+  (kept > @share and @blocks - freed > capacity) or kept + kept_by_others > capacity
 }
 
 // Returns the oldest record, if it was opened before this period began.

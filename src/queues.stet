@@ -167,17 +167,26 @@ pub spec fn Queue.treats_alike(
     and (@has(record) or now.get(record) == before.get(record))
 }
 
-// Returns the first record, or the second if the first is `spared`.
-pub fn Queue.first_except(self, pool: Pool, spared: BlockId) -> BlockId? {
+// Returns the first record that isn't spared.
+pub fn Queue.first_except(
+  self,
+  pool: Pool,
+  spared: BlockId,
+  also_spared: BlockId? = none,
+) -> BlockId? {
   proved require @is_linked(pool.links_of(@kind))
-  claim if result is some(record) { @has(record) and record != spared }
+  claim if result is some(record) { @has(record) and record != spared and record != also_spared }
   claim every other: BlockId {
-    if @has(other) and other != spared {
+    if @has(other) and other != spared and other != also_spared {
       result is some(record) and @place(record) <= @place(other)
     }
   }
 
-  if @first == spared { pool.links(@kind, spared).next } else { @first }
+  first = try @first
+  if first != spared and first != also_spared { return first }
+  second = try pool.links(@kind, first).next
+  if second != spared and second != also_spared { return second }
+  pool.links(@kind, second).next
 }
 
 pub proof fn Queue.first_is_earliest(self, links: SpecMap<BlockId, Links>) {

@@ -206,7 +206,8 @@ fn State.make_room(
 
     decreases @ledger.blocks
 
-    victim = @ledger.choose_victim(@pool, record, @capacity)
+    pinned = if @pinned is some(pinned_id) { @ledger.find(@pool, pinned_id) } else { none }
+    victim = @ledger.choose_victim(@pool, record, pinned, @capacity)
     @abandon(
       victim.record,
       if victim.is_over_share { :over_share } else { :pool_full },
