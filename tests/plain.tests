@@ -28,6 +28,7 @@ pub data PlainReassembler {
   datagrams: List<PlainDatagram> = [],
   finished: List<Finished> = [],
   senders_over: List<u32> = [],
+  pinned: DatagramId? = none,
   reports: List<Abandoned> = [],
 }
 
@@ -59,7 +60,7 @@ pub fn PlainReassembler.receive(edit self, fragment: Fragment) -> Outcome {
   if datagram.has_end and datagram.holes().is_empty() {
     bytes = datagram.joined()
     @remove(id)
-    @remember(id, :delivered)
+    @finish(id, :delivered)
     return :delivered(bytes)
   }
 
@@ -84,6 +85,12 @@ pub fn PlainReassembler.forget(edit self, id: DatagramId) {
   @finished.retain(known => known.id != id)
 }
 
+pub fn PlainReassembler.pin(edit self, id: DatagramId) -> Bool {
+  if @holes(id) is none { return false }
+  @pinned = id
+  true
+}
+
 pub fn PlainReassembler.holes(self, id: DatagramId) -> List<Hole>? {
   datagram = try @datagrams.first_where(other => other.id == id and not other.is_discarded)
   datagram.holes()
@@ -98,26 +105,42 @@ pub fn PlainReassembler.blocks(self) -> Int {
   Set.of(@datagrams.map(datagram => datagram.id.sender)).keys().sum(sender => @blocks_of(sender))
 }
 
-// It tries on a copy first. If `growing` is lost anyway, the rest of its sender's are spared.
+// It tries on a copy first. If `growing` is lost anyway, only other senders that are over their
+// share pay for it.
 fn PlainReassembler.make_room(edit self, growing: DatagramId) {
   if @blocks() <= @capacity { return }
   var trial = copy self
-  trial.shrink(growing, spares_sender: false)
-  @shrink(growing, spares_sender: trial.holes(growing) is none)
+  trial.shrink(growing, is_lost: false)
+  @shrink(growing, is_lost: trial.holes(growing) is none)
 }
 
-fn PlainReassembler.shrink(edit self, growing: DatagramId, spares_sender: Bool) {
+fn PlainReassembler.shrink(edit self, growing: DatagramId, is_lost: Bool) {
   while @blocks() > @capacity {
-    others = @datagrams
-      .sorted_by(datagram => if @settings.stalled_first { datagram.last_progress } else { 0 })
-      .map(datagram => datagram.id)
-      .filter(id => if spares_sender { id.sender != growing.sender } else { id != growing })
-    if @senders_over.first() is some(sender) {
-      @abandon(others.first_where(id => id.sender == sender) else growing, :over_share)
-    } else {
-      @abandon(others[0], :pool_full)
-    }
+    line = @line(growing, is_lost)
+    victim = line.first_where(id => id != @pinned) else line[0]
+    @abandon(victim, if @senders_over.is_empty() { :pool_full } else { :over_share })
   }
+}
+
+// Returns the datagrams that shares allow to go next, in order.
+fn PlainReassembler.line(self, growing: DatagramId, is_lost: Bool) -> List<DatagramId> {
+  var line = @datagrams
+    .sorted_by(datagram => if @settings.stalled_first { datagram.last_progress } else { 0 })
+    .map(datagram => datagram.id)
+    .filter(id => id != growing)
+  if is_lost or (growing == @pinned and @would_pay_alone(growing)) {
+    line.retain(id => id.sender != growing.sender and @senders_over.has(id.sender))
+  }
+
+  line.push(growing)
+  if @senders_over.is_empty() { return line }
+  @senders_over.flat_map(sender => line.filter(id => id.sender == sender))
+}
+
+fn PlainReassembler.would_pay_alone(self, id: DatagramId) -> Bool {
+  var trial = copy self
+  trial.datagrams.retain(other => other.id == id or other.id.sender != id.sender)
+  trial.blocks() > @capacity and trial.blocks_of(id.sender) > @share
 }
 
 fn PlainReassembler.abandon(edit self, id: DatagramId, reason: Reason) {
@@ -130,10 +153,11 @@ fn PlainReassembler.abandon(edit self, id: DatagramId, reason: Reason) {
 
 fn PlainReassembler.report(edit self, id: DatagramId, reason: Reason) {
   @reports.push(Abandoned { id, reason })
-  @remember(id, :abandoned(reason))
+  @finish(id, :abandoned(reason))
 }
 
-fn PlainReassembler.remember(edit self, id: DatagramId, fate: Fate) {
+fn PlainReassembler.finish(edit self, id: DatagramId, fate: Fate) {
+  if id == @pinned { @pinned = none }
   @finished.push(Finished { id, fate })
   if @finished.size > @settings.remember { _ = @finished.remove(0) }
 }

@@ -1,6 +1,6 @@
 // Runs interleaved traffic from several senders through pools that are too small for it.
 import random { Rng }
-import reassembly { Abandoned, DatagramId, Fate, Fragment, Reason }
+import reassembly { Abandoned, DatagramId, Fate, Fragment, Reason, Reassembler }
 import ./plain { PlainReassembler }
 import ./settings { Settings, all_settings }
 
@@ -37,8 +37,32 @@ fn forge(edit rng: Rng, edit packet: List<u8>) {
   }
 }
 
+// Now and then pins the latest fragment's id, or any other, or unpins.
+fn change_pin(
+  edit rng: Rng,
+  edit real: Reassembler,
+  edit model: PlainReassembler,
+  latest: DatagramId,
+) {
+  expect real.pinned() == model.pinned
+  if rng.chance(if model.pinned is none { 0.5 } else { 0.1 }) {
+    ids = every_id()
+    id = if rng.chance(0.7) { latest } else { ids[rng.below(ids.size)] }
+    expect real.pin(id) == model.pin(id)
+  } else if rng.chance(0.02) {
+    real.unpin()
+    model.pinned = none
+  }
+}
+
 // Returns the reports that both made. Sizes are in blocks.
-fn compare_with_plain(seed: u32, capacity: Int, share: Int, settings: Settings) -> List<Abandoned> {
+fn compare_with_plain(
+  seed: u32,
+  capacity: Int,
+  share: Int,
+  settings: Settings,
+  pins: Bool = false,
+) -> List<Abandoned> {
   var rng = random.new(seed), reports = List<Abandoned>()
   var real = settings.receiver(capacity * 256, share * 256)
   var model = PlainReassembler { capacity, share, settings }
@@ -53,6 +77,7 @@ fn compare_with_plain(seed: u32, capacity: Int, share: Int, settings: Settings) 
       fragment = Fragment.decode(packet)
       expect real.receive(fragment, report => reports.push(report)) == model.receive(fragment)
       expect real.holes(fragment.id) == model.holes(fragment.id)
+      if pins { change_pin(edit caller, edit real, edit model, fragment.id) }
     }
 
     if rng.chance(0.06) {
@@ -67,6 +92,7 @@ fn compare_with_plain(seed: u32, capacity: Int, share: Int, settings: Settings) 
     }
 
     expect reports == model.reports
+    expect real.pinned() == model.pinned
     expect ids.all(id => real.fate(id) == model.fate(id))
     expect real.used() == model.blocks() * 256
     expect senders.all(sender => real.used_by(sender) == model.blocks_of(sender) * 256)
@@ -79,11 +105,18 @@ test "it agrees with the plain version" (seed: u32, capacity: u8, share: u8) {
   for settings in all_settings { _ = compare_with_plain(seed, capacity, share % 64, settings) }
 }
 
+test "it agrees with the plain version when the caller pins" (seed: u32, capacity: u8, share: u8) {
+  for settings in all_settings {
+    _ = compare_with_plain(seed, capacity % 80, share % 40, settings, pins: true)
+  }
+}
+
 test "that comparison meets every reason for abandoning a datagram" {
   settings = each(all_settings)
+  pins = each(false, true)
   var reports = List<Abandoned>()
   for seed in 0..10 {
-    reports.append(compare_with_plain(u32(seed), 20 + seed * 5, 20, settings))
+    reports.append(compare_with_plain(u32(seed), 20 + seed * 5, 20, settings, pins))
   }
 
   expect Reason.all.all(reason => reports.any(report => report.reason == reason))
