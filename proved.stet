@@ -184,6 +184,28 @@ pub fn delivers_once(edit receiver: Reassembler, first: Fragment, second: Fragme
   receiver.receive(second, _ => {}) is :duplicate
 }
 
+// No flood from other senders can take a pinned datagram whose sender is within its share.
+pub fn pin_outlasts_a_flood(edit receiver: Reassembler, id: DatagramId, flood: [Fragment]) -> Bool {
+  spec was = old receiver
+  spec is_fair = not was.is_over_share(id.sender)
+    and every fragment in flood { fragment.id.sender != id.sender }
+
+  claim if result and is_fair { identical(receiver.status(id), was.status(id)) }
+
+  if not receiver.pin(id) { return false }
+  for fragment in flood {
+    invariant if is_fair {
+      receiver.pinned() == id
+        and identical(receiver.status(id), was.status(id))
+        and not receiver.is_over_share(id.sender)
+    }
+
+    _ = receiver.receive(fragment, _ => {})
+  }
+
+  true
+}
+
 // No number is blocked for good. Two sweeps empty the pool, and a third forgets what they timed
 // out.
 pub fn is_delivered_after_three_sweeps(edit receiver: Reassembler, whole: Fragment) -> Bool {

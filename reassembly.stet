@@ -49,6 +49,14 @@ pub Abandoned is Shown {
 // Rebuilds datagrams from their fragments.
 pub type Reassembler { state: State }
   claim @state.is_sound()
+
+  // A pin never outlives its datagram.
+  claim if @state.pinned is some(id) { status_of(@state.entry(id)) is :partial(_) }
+
+  // Only the caller sets a pin.
+  claim every pub method except [pin] {
+    @state.pinned is none or @state.pinned == old @state.pinned
+  }
   claim every pub method {
     @pool_size() == (old self).pool_size()
       and @share() == (old self).share()
@@ -74,6 +82,7 @@ pub fn Reassembler.new(
   claim result.pool_size() == pool_size - pool_size % 256 and result.share() == share - share % 256
   claim every id: DatagramId { result.status(id) is :unknown }
   claim result.id_limit() == remember and every id: DatagramId { result.remembered(id) is none }
+  claim result.pinned() is none
 
   var key = [u8(0); 16]
   key.copy_from(secret)
@@ -141,7 +150,29 @@ pub fn Reassembler.receive(edit self, fragment: Fragment, report: fn(Abandoned))
   } else if earlier.disputes_bytes(fragment) {
     @reported(id) == :conflicting_bytes
   } else {
-    @reported(id) is some(:over_share | :too_large) and @status(id) is :unknown
+    @reported(id) is some(:over_share | :pool_full | :too_large) and @status(id) is :unknown
+  }
+
+  // A full pool only refuses it for the sake of a pinned datagram, which stays.
+  claim if @reported(id) == :pool_full {
+    @pinned() is not none and every sender: u32 { not @is_over_share(sender) }
+  }
+
+  // The pin ends exactly when its datagram is delivered or reported.
+  claim if was.pinned() is some(pinned) {
+    (@pinned() is none)
+      == (@reported(pinned) is not none or (pinned == id and result is :delivered(_)))
+  }
+
+  // A full pool never takes the pinned datagram. Another datagram only pushes it out if that's from
+  // another sender, its own was over its share, and nobody is left over theirs.
+  claim if was.pinned() is some(pinned) {
+    @reported(pinned) != :pool_full
+      and if pinned != id and not @keeps(was, pinned) {
+        pinned.sender != id.sender
+          and was.is_over_share(pinned.sender)
+          and every sender: u32 { not @is_over_share(sender) }
+      }
   }
 
   // Any other datagram is left as it was, or else lost whole for lack of room, with a report.
@@ -150,6 +181,11 @@ pub fn Reassembler.receive(edit self, fragment: Fragment, report: fn(Abandoned))
       or @keeps(was, other)
       or @loses(was, other, :over_share)
       or @loses(was, other, :pool_full)
+  }
+
+  // No other sender is charged for it.
+  claim every sender: u32 {
+    sender == id.sender or @bytes_of(sender) <= was.bytes_of(sender)
   }
 
   // Another sender that's within its share loses nothing while anyone is left over theirs.
@@ -184,7 +220,7 @@ pub fn Reassembler.receive(edit self, fragment: Fragment, report: fn(Abandoned))
 
   // Nothing is lost for room while there's room.
   claim if was.has_room_for(fragment) or result is :delivered(_) or disagrees or is_refused {
-    @reported(id) is not some(:over_share | :too_large)
+    @reported(id) is not some(:over_share | :pool_full | :too_large)
       and every other: DatagramId { other == id or @keeps(was, other) }
   }
 
@@ -221,6 +257,7 @@ pub fn Reassembler.sweep(edit self, report: fn(Abandoned)) {
   }
 
   claim every id: DatagramId { @status(id) is :unknown or @is_stale(id) }
+  claim if was.pinned() is some(id) { (@pinned() is none) == was.is_stale(id) }
 
   // It forgets the ids that were there when the previous sweep ended, and remembers what it
   // reports.
@@ -272,6 +309,11 @@ pub fn Reassembler.forget(edit self, id: DatagramId) {
 // When a datagram has to go for room, the pinned one is passed over. But shares come first, so it
 // can still be lost if it alone puts its sender over its share.
 pub fn Reassembler.pin(edit self, id: DatagramId) -> Bool {
+  claim never panics
+  claim never allocates
+  claim result == ((old self).status(id) is :partial(_))
+  claim identical(@state, if result { State { ..old @state, pinned: id } } else { old @state })
+
   record = @state.ledger.find(@state.pool, id) else return false
   if @state.pool.partial(record).assembly is none { return false }
   @state.pinned = id
@@ -279,10 +321,21 @@ pub fn Reassembler.pin(edit self, id: DatagramId) -> Bool {
 }
 
 // Ends the pin, if there is one. Its datagram has the place in line that it would have had anyway.
-pub fn Reassembler.unpin(edit self) { @state.pinned = none }
+pub fn Reassembler.unpin(edit self) {
+  claim never panics
+  claim never allocates
+  claim identical(@state, State { ..old @state, pinned: none })
+
+  @state.pinned = none
+}
 
 // Returns the pinned datagram's id, or none if there's no pin.
-pub fn Reassembler.pinned(self) -> DatagramId? { @state.pinned }
+pub fn Reassembler.pinned(self) -> DatagramId? {
+  claim never panics
+  claim result == @state.pinned
+
+  @state.pinned
+}
 
 // Returns a partial datagram's holes in order, or none if it isn't being rebuilt. Until its last
 // fragment arrives, the last hole runs to `max_datagram_size`.

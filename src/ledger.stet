@@ -78,10 +78,34 @@ pub spec fn Ledger.is_anyone_over(self, pool: Pool) -> Bool {
   any sender: u32 { @blocks_of(pool, sender) > @share }
 }
 
-// Even with its sender's other datagrams gone, this one would overfill both the share and the pool.
-pub spec fn Ledger.is_unaffordable(self, pool: Pool, partial: Partial, capacity: Int) -> Bool {
-  alone = partial.blocks + 1
-  alone > @share and @blocks - @blocks_of(pool, partial.id.sender) + alone > capacity
+// Even with its sender's other unpinned datagrams gone, this one would overfill both the share and
+// the pool. Or else it can't fit beside a pinned datagram that wouldn't give way to it.
+pub spec fn Ledger.is_unaffordable(
+  self,
+  pool: Pool,
+  partial: Partial,
+  pinned: Partial?,
+  capacity: Int,
+) -> Bool {
+  sender = partial.id.sender
+  spared = if pinned is some(other) and other.id != partial.id { other.blocks } else { 0 }
+  is_own = pinned?.id.sender == sender
+  kept = 1 + partial.blocks + if is_own { spared } else { 0 }
+  kept_by_others = if not is_own and 0 < spared < @share { 1 + spared } else { 0 }
+  (kept > @share and @blocks - @blocks_of(pool, sender) + kept > capacity)
+    or kept + kept_by_others > capacity
+}
+
+// This datagram alone puts its sender over its share, and no other sender is over theirs.
+pub spec fn Ledger.is_last_over(self, pool: Pool, partial: Partial) -> Bool {
+  partial.blocks + 1 > @share and every sender: u32 {
+    sender == partial.id.sender or @blocks_of(pool, sender) <= @share
+  }
+}
+
+// This datagram is all that its sender has, and that sender isn't the one that needs the room.
+pub spec fn Ledger.is_only_one(self, pool: Pool, partial: Partial, needy: Partial) -> Bool {
+  partial.id.sender != needy.id.sender and @blocks_of(pool, partial.id.sender) == partial.blocks + 1
 }
 
 // Nothing has changed but one datagram's record, and its sender's charge.
@@ -295,7 +319,13 @@ pub fn Ledger.choose_victim(
     }
 
   claim if pool.partials[result.record].id.sender == needy.id.sender or not result.is_over_share {
-    (result.record == growing) == @is_hopeless(pool, growing, pinned, capacity)
+    (result.record == growing) == @is_unaffordable(pool, needy, partial_at(pool, pinned), capacity)
+  }
+
+  claim if result.record == pinned {
+    result.is_over_share
+      and @is_last_over(pool, pool.partials[result.record])
+      and (result.record == growing or @is_only_one(pool, pool.partials[result.record], needy))
   }
 
   proof @covers(pool, growing)
@@ -313,7 +343,7 @@ pub fn Ledger.choose_victim(
     return Victim { record: growing, is_over_share: false }
   }
 
-  proof @is_not_alone(pool, growing)
+  proof @is_not_alone(pool, growing, pinned else growing)
   queue = if @stalled_first { @by_progress } else { @partials }
   record = queue.first_except(pool, growing, pinned) else panic("those two alone fit the pool")
   Victim { record, is_over_share: false }
@@ -328,10 +358,28 @@ fn Ledger.next_loss(
   pinned: BlockId?,
   capacity: Size,
 ) -> BlockId {
+  spec needy = pool.partials[growing]
+
+  proved require @is_valid(pool)
+    and pool.partials.has(growing)
+    and needy.blocks < capacity < @blocks
+  proved require if pinned is some(record) { pool.partials.has(record) }
+  proved require pool.accounts.get(payer) is some(account) and account.blocks > @share
+  claim pool.partials.get(result)?.account == payer
+  claim if payer == needy.account {
+    (result == growing) == @is_unaffordable(pool, needy, partial_at(pool, pinned), capacity)
+  }
+
+  claim if result == pinned {
+    pool.partials[result].blocks + 1 > @share
+      and (result == growing or @is_only_one(pool, pool.partials[result], needy))
+  }
+
   if payer == pool.partial(growing).account and @is_hopeless(pool, growing, pinned, capacity) {
     return growing
   }
 
+  proof @has_sibling(pool, payer, growing, pinned else growing)
   own = pool.account(payer).partials
   own.first_except(pool, growing, pinned) else pinned else panic("the payer has another datagram")
 }
@@ -345,6 +393,12 @@ fn Ledger.is_hopeless(
   pinned: BlockId?,
   capacity: Size,
 ) -> Bool {
+  proved require @is_valid(pool) and pool.partials.has(growing)
+  proved require if pinned is some(record) { pool.partials.has(record) }
+  claim result == @is_unaffordable(pool, pool.partials[growing], partial_at(pool, pinned), capacity)
+
+  proof @covers(pool, growing)
+  proof @covers(pool, pinned else growing)
   partial = pool.partial(growing)
   var kept = 1 + partial.blocks, kept_by_others = 0
   if pinned is some(record) and record != growing {

@@ -118,12 +118,13 @@ fn State.hold(
     and assembly.awaits(@pool, fragment)
   claim @is_sound() and @has_same_settings(start) and @made_room_fairly(start, id)
   claim @remembers_reports(start.history)
+  claim @pin_follows(start) and @spared_pin(start, id) and @gave_way_only_to_pin(id)
   claim match result {
     :incomplete => identical(status_of(@entry(id)), :partial(assembly.received))
       and @is_stale(id) == start.is_stale(id)
       and not @reports.has(id)
     :discarded => @entry(id) is none
-      and @reports.get(id) is some(:over_share | :too_large)
+      and @reports.get(id) is some(:over_share | :pool_full | :too_large)
       and @cost_only_others_over_share(start, id)
     :duplicate | :whole | :complete(_) => false
   }
@@ -175,39 +176,46 @@ fn State.make_room(
 
   claim @has_same_settings(start) and @made_room_fairly(start, id)
   claim @remembers_reports(start.history)
+  claim @pin_follows(start) and @spared_pin(start, id) and @gave_way_only_to_pin(id)
   claim if not (old self).is_over_share(id.sender) { @spared_sender(start, id) }
   claim if old @ledger.blocks <= @capacity { result and @keeps_others(start, id) }
   claim if result {
     @is_sound_but_for(id) and @still_has(record, old self) and @ledger.blocks <= @capacity
   } else {
-    @is_sound() and @entry(id) is none and @reports.get(id) == :over_share
+    @is_sound() and @entry(id) is none and @reports.get(id) is some(:over_share | :pool_full)
   }
 
-  // It's only given up if losing the rest of its sender's wouldn't have saved it.
+  // It's only given up if losing the rest of its sender's, but for the pin, wouldn't have saved it.
   claim if not result {
-    (old @ledger).is_unaffordable(old @pool, growing, @capacity)
-      and @cost_only_others_over_share(start, id)
+    (old self).is_unaffordable(growing) and @cost_only_others_over_share(start, id)
   }
 
   while @ledger.blocks > @capacity {
     invariant @has_same_settings(start) and @is_sound_but_for(id) and @still_has(record, old self)
     invariant @made_room_fairly(start, id) and @ledger.blocks_without(@pool, growing) <= @capacity
     invariant @remembers_reports(start.history)
+    invariant @pin_follows(start) and @spared_pin(start, id)
     invariant (old self).is_over_share(id.sender)
       or (@spared_sender(start, id) and not @is_over_share(id.sender))
     invariant if old @ledger.blocks <= @capacity {
       @ledger.blocks <= @capacity and @keeps_others(start, id)
     }
 
-    invariant if @ledger.is_unaffordable(@pool, growing, @capacity) {
-      (old @ledger).is_unaffordable(old @pool, growing, @capacity)
-        and @cost_only_others_over_share(start, id)
+    invariant if @is_unaffordable(growing) {
+      (old self).is_unaffordable(growing) and @cost_only_others_over_share(start, id)
     }
 
     decreases @ledger.blocks
 
     pinned = if @pinned is some(pinned_id) { @ledger.find(@pool, pinned_id) } else { none }
     victim = @ledger.choose_victim(@pool, record, pinned, @capacity)
+    spec before = self
+    spec lost = @pool.partials[victim.record]
+    prove (victim.record == pinned) == (@pinned == lost.id)
+    prove if lost.id.sender == id.sender or not victim.is_over_share {
+      (victim.record == record) == @is_unaffordable(growing)
+    }
+
     @abandon(
       victim.record,
       if victim.is_over_share { :over_share } else { :pool_full },
@@ -216,6 +224,7 @@ fn State.make_room(
       proof_only(start.history),
     )
     if victim.record == record { return false }
+    proof @stays_affordable(before, growing, lost.id)
   }
 
   true
@@ -243,7 +252,7 @@ fn State.discard(
   claim status_of(@entry(id)) is :discarded
     and @is_stale(id) == start.is_stale(id)
     and @reports.get(id) == reason
-  claim @remembers_reports(start.history)
+  claim @remembers_reports(start.history) and @pin_follows(start) and @charged_no_others(start, id)
 
   partial = copy @pool.partial(record)
   assembly = partial.assembly else panic("a datagram is only discarded once")
@@ -262,8 +271,9 @@ fn State.close(edit self, record: BlockId, start: ProofOnly<State>) {
   proved require @pool.partials[record].assembly is some(assembly) and assembly.received.is_whole()
   claim never allocates
   claim @is_sound() and @has_same_settings(start) and @keeps_others(start, id)
-  claim @entry(id) is none and not @reports.has(id)
+  claim @entry(id) is none and not @reports.has(id) and @charged_no_others(start, id)
   claim @history.has_added_only(start.history, id, :delivered)
+  claim @pinned == if start.pinned == id { none } else { start.pinned }
 
   @finish(@pool.partial(record).id, :delivered)
   @ledger.close(edit @pool, record)
@@ -277,6 +287,7 @@ fn State.time_out(edit self, report: fn(Abandoned)) {
   }
 
   claim every id: DatagramId { @entry(id) is none or @is_stale(id) }
+  claim @pin_follows(old self)
 
   claim @history.limit() == (old @history).limit()
   claim every id: DatagramId {
@@ -295,6 +306,7 @@ fn State.time_out(edit self, report: fn(Abandoned)) {
   start: ProofOnly<History> = proof_only(@history)
   while @ledger.first_stale(@pool) is some(record) {
     invariant @is_sound() and @has_same_settings(old self) and @remembers_reports(start)
+    invariant @pin_follows(old self)
     invariant every id: DatagramId {
       @keeps(old self, id) or ((old self).is_stale(id) and @loses(old self, id, :timed_out))
     }
@@ -336,6 +348,13 @@ fn State.abandon(
     :conflicting_bytes | :conflicting_lengths => false
   }
 
+  // The pinned datagram only goes for room when the rule on shares leaves no other choice.
+  proved require if @pinned == lost.id and reason is :over_share | :pool_full {
+    reason is :over_share and @ledger.is_last_over(@pool, lost)
+  }
+
+  claim @pinned
+    == if was.pinned == lost.id and lost.assembly is not none { none } else { was.pinned }
   claim @is_sound_but_for(if lost.id == growing { none } else { some(growing) })
     and @lost_only(was, lost.id, reason)
   claim @remembers_reports(start)

@@ -140,6 +140,8 @@ spec fn add_up(total: Int, partials: Partials, accounts: Accounts) -> Bool {
     }
 }
 
+spec fn partial_at(pool: Pool, record: BlockId?) -> Partial? { pool.partials.get(try record) }
+
 // With no sender, these count every sender's datagrams.
 spec fn charge(partial: Partial?, sender: u32?) -> Int {
   if partial is some(own) and (sender is none or sender == own.id.sender) { own.blocks } else { 0 }
@@ -310,35 +312,60 @@ proof fn Ledger.has_no_idle_account(self, pool: Pool) {
   }
 }
 
-proof fn Ledger.is_not_alone(self, pool: Pool, record: BlockId) {
-  require @is_valid(pool)
-    and pool.partials.get(record) is some(partial)
-    and @blocks > partial.blocks + 1
-  claim any other: BlockId { other != record and @partials.has(other) }
+// What two records are charged, counted once if they're the same.
+spec fn charge_of_both(partials: Partials, one: BlockId, two: BlockId, sender: u32?) -> Int {
+  charge(partials.get(one), sender) + if one == two { 0 } else { charge(partials.get(two), sender) }
+}
 
-  if every other: BlockId { other == record or not pool.partials.has(other) } {
-    nothing_charged(pool.partials.without(record), none)
-    charged_after_removal(pool.partials, record)
+proof fn only_two_charged(partials: Partials, one: BlockId, two: BlockId, sender: u32?) {
+  require every other: BlockId {
+    other == one or other == two or charge(partials.get(other), sender) == 0
+  }
+
+  claim charged(partials, sender) == charge_of_both(partials, one, two, sender)
+
+  nothing_charged(partials.without(one).without(two), sender)
+  charged_after_removal(partials.without(one), two)
+  charged_after_removal(partials, one)
+}
+
+// If more is charged than for two datagrams and their accounts, there's another. They may be the
+// same.
+proof fn Ledger.is_not_alone(self, pool: Pool, one: BlockId, two: BlockId) {
+  spec accounts = if pool.partials[one].account == pool.partials[two].account { 1 } else { 2 }
+
+  require @is_valid(pool) and pool.partials.has(one) and pool.partials.has(two)
+  require @blocks > charge_of_both(pool.partials, one, two, none) + accounts
+
+  claim any other: BlockId { other != one and other != two and @partials.has(other) }
+
+  if every other: BlockId { other == one or other == two or not pool.partials.has(other) } {
+    only_two_charged(pool.partials, one, two, none)
     @has_no_idle_account(pool)
-    prove pool.accounts.without(pool.partials[record].account).size() == 0
+    prove pool.accounts
+        .without(pool.partials[one].account)
+        .without(pool.partials[two].account)
+        .size()
+      == 0
   }
 }
 
-// A sender that's charged for more than one datagram has another.
-proof fn Ledger.has_sibling(self, pool: Pool, record: BlockId) {
-  spec partial = pool.partials[record]
+// A sender has a datagram besides these two, or else it has one of them and is charged for no
+// other.
+proof fn Ledger.has_sibling(self, pool: Pool, key: BlockId, one: BlockId, two: BlockId) {
+  spec account = pool.accounts[key]
 
-  require @is_valid(pool) and pool.partials.has(record)
-  require @blocks_of(pool, partial.id.sender) > partial.blocks + 1
+  require @is_valid(pool) and pool.accounts.has(key)
 
-  claim pool.accounts.get(partial.account) is some(account)
-    and any other: BlockId { other != record and account.partials.has(other) }
+  claim (any other: BlockId {
+    other != one and other != two and account.partials.has(other)
+  }) or 1 < account.blocks == 1 + charge_of_both(pool.partials, one, two, account.sender)
 
+  @has_balance(pool, account.sender)
   if every other: BlockId {
-    other == record or pool.partials.get(other)?.account != partial.account
+    other == one or other == two or pool.partials.get(other)?.account != key
   } {
-    nothing_charged(pool.partials.without(record), partial.id.sender)
-    charged_after_removal(pool.partials, record)
+    only_two_charged(pool.partials, one, two, account.sender)
   }
 }
 

@@ -49,6 +49,17 @@ spec fn State.remembers_only_the_finished(self) -> Bool {
 
 spec fn State.remembers_reports(self, start: History) -> Bool { @history.follows(start, @reports) }
 
+// The pin is as it was when the call began, unless its datagram has been reported.
+spec fn State.pin_follows(self, start: State) -> Bool {
+  @pinned == if start.pinned is some(id) and @reports.has(id) { none } else { start.pinned }
+}
+
+spec fn State.pinned_entry(self) -> Partial? { @entry(try @pinned) }
+
+spec fn State.is_unaffordable(self, partial: Partial) -> Bool {
+  @ledger.is_unaffordable(@pool, partial, @pinned_entry(), @capacity)
+}
+
 spec fn State.has_same_settings(self, start: State) -> Bool {
   @capacity == start.capacity
     and @ledger.share == start.ledger.share
@@ -74,6 +85,7 @@ spec fn State.is_working_on(self, record: BlockId, start: State) -> Bool {
     and @is_stale(partial.id) == start.is_stale(partial.id)
     and @reports.is_empty()
     and identical(@history, start.history)
+    and @pinned == start.pinned
     and @keeps_others(start, partial.id)
     and (every sender: u32 {
       sender == partial.id.sender or @blocks_of(sender) == start.blocks_of(sender)
@@ -126,19 +138,22 @@ spec fn State.lost_only(self, was: State, id: DatagramId, reason: Reason) -> Boo
     and every other: DatagramId { other == id or @reports.get(other) == was.reports.get(other) }
 }
 
+spec fn State.charged_no_others(self, start: State, id: DatagramId) -> Bool {
+  every sender: u32 {
+    sender == id.sender or @blocks_of(sender) <= start.blocks_of(sender)
+  }
+}
+
 // To make room for one datagram, other senders have only lost blocks. One that was within its share
 // only did so once nobody was over.
 spec fn State.made_room_fairly(self, start: State, id: DatagramId) -> Bool {
-  (every sender: u32 {
-    sender == id.sender or @blocks_of(sender) <= start.blocks_of(sender)
-  })
-    and every other: DatagramId {
-      other == id
-        or @keeps(start, other)
-        or (@loses(start, other, :over_share)
-          and (other.sender == id.sender or start.is_over_share(other.sender)))
-        or (@loses(start, other, :pool_full) and not @ledger.is_anyone_over(@pool))
-    }
+  @charged_no_others(start, id) and every other: DatagramId {
+    other == id
+      or @keeps(start, other)
+      or (@loses(start, other, :over_share)
+        and (other.sender == id.sender or start.is_over_share(other.sender)))
+      or (@loses(start, other, :pool_full) and not @ledger.is_anyone_over(@pool))
+  }
 }
 
 // The sender that needed the room has lost nothing for being over its share.
@@ -149,6 +164,20 @@ spec fn State.spared_sender(self, start: State, id: DatagramId) -> Bool {
         or (@loses(start, other, :pool_full) and not @ledger.is_anyone_over(@pool))
     }
   }
+}
+
+// The pinned datagram has only gone for another's room if its sender was the last over its share.
+spec fn State.spared_pin(self, start: State, id: DatagramId) -> Bool {
+  if start.pinned is some(pinned) and pinned != id and not @keeps(start, pinned) {
+    @loses(start, pinned, :over_share)
+      and pinned.sender != id.sender
+      and not @ledger.is_anyone_over(@pool)
+  }
+}
+
+// The datagram that needed the room only went for a full pool in place of a pinned one.
+spec fn State.gave_way_only_to_pin(self, id: DatagramId) -> Bool {
+  if @reports.get(id) == :pool_full { @pinned is not none and not @ledger.is_anyone_over(@pool) }
 }
 
 // No other datagram has been lost, except by other senders that were over their share.
@@ -169,6 +198,14 @@ proof fn State.begins(self, start: State, record: BlockId) {
   claim @is_working_on(record, start)
 
   @ledger.covers(@pool, record)
+}
+
+// Losing another datagram never makes this one harder to keep.
+proof fn State.stays_affordable(self, was: State, growing: Partial, lost: DatagramId) {
+  require @ledger.changed_only(@pool, was.ledger, was.pool, lost) and @capacity == was.capacity
+  require @ledger.blocks < was.ledger.blocks and @entry(lost) is none
+  require @pinned == was.pinned or (@pinned is none and was.pinned == lost)
+  claim if @is_unaffordable(growing) { was.is_unaffordable(growing) }
 }
 
 // A change to one datagram leaves the others sound.
