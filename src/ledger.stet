@@ -397,8 +397,6 @@ fn Ledger.is_hopeless(
   proved require if pinned is some(record) { pool.partials.has(record) }
   claim result == @is_unaffordable(pool, pool.partials[growing], partial_at(pool, pinned), capacity)
 
-  proof @covers(pool, growing)
-  proof @covers(pool, pinned else growing)
   partial = pool.partial(growing)
   var kept = 1 + partial.blocks, kept_by_others = 0
   if pinned is some(record) and record != growing {
