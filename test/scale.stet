@@ -43,9 +43,36 @@ fn half_a_million_holes(noise: [u8]) {
   deliver_all(fragments, noise, noise.size, 1)
 }
 
+// Holds back a pinned datagram's last byte while a million others crowd through the pool.
+fn a_pin_in_a_flood(noise: [u8], stalled_first: Bool) {
+  var reassembler =
+    Reassembler.new(8 << 20, 2 << 20, Random.bytes(16), stalled_first: stalled_first)
+  id = DatagramId { sender: 1, number: 0 }
+  end = noise.size - 1
+  _ = reassembler.receive(
+    Fragment { id, offset: 0, is_last: false, payload: noise[..end] },
+    _ => {},
+  )
+  if not reassembler.pin(id) { fail Wrong { what: "pinning failed" } }
+
+  for number in 1..=1_000_000 {
+    other = DatagramId { sender: u32(number % 1000), number: u32(number) }
+    _ = reassembler.receive(
+      Fragment { id: other, offset: 0, is_last: false, payload: "a" },
+      _ => {},
+    )
+  }
+
+  last = Fragment { id, offset: end, is_last: true, payload: noise[end..] }
+  if reassembler.receive(last, _ => {}) != :delivered(noise.list()) {
+    fail Wrong { what: "the pinned datagram wasn't delivered" }
+  }
+}
+
 fn main() {
   var rng = random.new(1)
   noise = rng.bytes(1_000_000)
   ten_thousand_at_once(noise)
   half_a_million_holes(noise)
+  for stalled_first in [false, true] { a_pin_in_a_flood(noise, stalled_first) }
 }
