@@ -45,6 +45,8 @@ a lost fragment and a forged one.
 | `sweep(report)` | Forgets the ids that have been remembered ever since the previous sweep ended, and then abandons what was already incomplete at it. |
 | `fate(id)` | Returns `:delivered` or `:abandoned(reason)`, or none if the id isn't remembered. |
 | `forget(id)` | Forgets an id, so that its sender can resend under the same number. A disagreement's tombstone stays in the pool, and refuses fragments until it leaves. |
+| `pin(id)` | Pins a datagram in place of any other, so that it's passed over for room. Returns false, and changes nothing, if it isn't being rebuilt. |
+| `pinned()`, `unpin()` | Return the pinned id, or none, and end the pin if there is one. |
 | `holes(id)`, `used()`, `used_by(sender)` | Say what's missing from a datagram, and how much of the pool is in use. |
 
 ## Why a datagram is abandoned
@@ -53,7 +55,7 @@ a lost fragment and a forged one.
 | `conflicting_bytes` | Overlapping fragments disagree. Overlaps that agree are fine. |
 | `conflicting_lengths` | Fragments disagree about where it ends. |
 | `over_share` | Room ran out, and its sender was over its share. A sender may exceed its share while there's room. |
-| `pool_full` | Room ran out with nobody over their share. The oldest goes, or with `stalled_first` the one that has gone longest without progress, unless it's the one that needs the room. |
+| `pool_full` | Room ran out with nobody over their share. The oldest goes, or with `stalled_first` the one that has gone longest without progress, unless it's pinned or needs the room. The one that needs the room only goes if it can't fit beside the pinned one. |
 | `too_large` | It wouldn't fit even in an empty pool. |
 | `timed_out` | It was still incomplete at a second sweep. |
 
@@ -97,6 +99,21 @@ repeat or a disagreement. Use it if the pool may fill while many datagrams arriv
 oldest is then often the nearest to done. It does most along with `remember`. A sender can keep its
 datagram's place by trickling new bytes, but shares still decide who pays, and sweeps still go by age.
 
+## Pinning the datagram that matters
+Pin a datagram that would cost much more to lose than the rest, such as a firmware image among sensor
+readings. While you wait for its `holes` to be sent again, it becomes both the oldest and the most
+stalled, and so the first to go. After `pin(id)` it's passed over, and the next in line goes with its
+usual report. That's the arriving fragment's own datagram, if it can't fit beside the pinned one.
+
+A receiver has one pin, which takes no room. It lasts until you move it, you call `unpin()`, or its
+datagram is delivered or reported. An unpinned datagram has the place in line that it would have had
+anyway, and a later one with the same id isn't pinned.
+- **Shares come first, so make the share large enough for it,** bookkeeping included. A sender that's
+  over its share pays with its other datagrams. If the pinned one alone puts it over, that goes as
+  `over_share` when room runs out and no other sender is over theirs.
+- **It gets no more time.** It still times out at its second sweep. It's also still discarded for a
+  disagreement, or for being too large for the pool.
+
 ## Memory and speed
 The pool is made of 256-byte blocks, and bookkeeping counts toward a share. A partial datagram takes
 a block for its record, one for every 13 holes, one for each 256-byte page that it has bytes in, and
@@ -131,8 +148,14 @@ what they mean by a whole datagram and a disagreement, and src/history.stet by r
 - **Shares.** At the moment that a datagram is abandoned to make room, the pool is really full, and
   either its sender is over its share or nobody is. The arriving fragment counts toward both. So a
   sender that's within its share loses nothing for room in a call that leaves anyone over theirs.
-  A fragment is only refused for room if losing its sender's other datagrams wouldn't have been
-  enough. Then that sender keeps them, and nobody else who's within their share loses any.
+  A fragment is only refused for room if losing its sender's other unpinned datagrams wouldn't have
+  been enough. Then that sender keeps them, and nobody else who's within their share loses any.
+- **Pinning.** `pin` works exactly for a datagram that's being rebuilt, and nothing else sets a pin.
+  `pin` and `unpin` change nothing but the pin. Otherwise it ends exactly when its datagram is
+  delivered or reported.
+- **A pinned datagram** never goes as `pool_full`. It only goes as `over_share` if it alone puts its
+  sender over its share, and no other sender is over theirs. So while its sender is within its share,
+  no flood from others can take it. With no pin, no fragment is refused as `pool_full`.
 - **Losses.** A datagram is either left as it was or lost whole. Each loss is reported once, with a
   reason that's true, and nothing else is reported. Nothing is lost for room while the pool has space
   for the fragment's bytes, a sixteenth more and 6 KiB. A sweep takes exactly the datagrams that were
@@ -149,9 +172,10 @@ what they mean by a whole datagram and a disagreement, and src/history.stet by r
   charged for just the blocks that it has. All are given back when their datagrams leave, and two
   sweeps empty the pool. During `receive`, it may use the three spare blocks that `new` sets aside.
 - **No crash.** No packet can make `decode` or `receive` panic or loop forever, and nor can `sweep`.
-  `holes`, `fate`, `forget`, `used` and `used_by` can't panic, and nor can `new`, given valid sizes
-  and a 16-byte secret.
-- **No heap.** `sweep` never uses the heap, and `receive` only does in a call that delivers.
+  `holes`, `fate`, `forget`, `pin`, `unpin`, `pinned`, `used` and `used_by` can't panic, and nor can
+  `new`, given valid sizes and a 16-byte secret.
+- **No heap.** `sweep`, `pin` and `unpin` never use the heap, and `receive` only does in a call that
+  delivers.
 - **Holes.** `holes` lists exactly the runs of missing bytes, in order.
 - **Splitting.** Every piece fits the link and says truly where its bytes belong, and the pieces, end
   to end, are the original. They're the fewest that fit, and the mark of a datagram's end is never
@@ -166,7 +190,7 @@ what they mean by a whole datagram and a disagreement, and src/history.stet by r
 - The claim that `receive` doesn't use the heap is on `State.take_in`, which is all of it but the
   few lines that hand over a finished datagram.
 
-A program that imports the package proves the inner claims again, which takes two or three minutes once.
+A program that imports the package proves the inner claims again, which takes about three minutes once.
 `sh slow/importer.sh` checks that it can, with the example above. Run it after changing a proof.
 
 ## What's only tested
@@ -177,7 +201,7 @@ A program that imports the package proves the inner claims again, which takes tw
 - The header's layout, that `decode` ignores a link's padding, and the words of a report.
 
 tests/ compares outcomes, holes, reports, fates and charges with a plain version, with and without
-each setting, on ordinary and forged traffic, at offsets up to the largest, and with up to 257
-senders. test/scale.stet runs 10,000 datagrams at once and half a million holes,
+each setting, on ordinary and forged traffic, with pins, at offsets up to the largest, and with up to
+257 senders. test/scale.stet runs 10,000 datagrams at once, half a million holes and a pin in a flood,
 test/remembering.stet the most ids, and slow/largest.stet the largest datagram. Speed is only
 measured, by bench/main.stet, and an id's 44 bytes were measured by hand.
