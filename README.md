@@ -141,47 +141,56 @@ what they mean by a whole datagram and a disagreement, and src/history.stet by r
 
 - **Delivery.** A datagram is delivered exactly when its end and every byte have arrived without a
   disagreement, and it's those bytes. What arrived before a datagram was abandoned doesn't count, and
-  nor does a fragment that's turned away. If all its fragments are true, it's the original, however
-  they were split, shuffled or repeated.
+  nor does a fragment that's turned away. If all the fragments with its id are true parts of one
+  datagram, nothing else is delivered, however they were split, shuffled or repeated.
 - **Disagreement.** A fragment that disagrees with what's held, on a byte or on the end, discards the
-  whole datagram. Later fragments are refused until a sweep or a lack of room removes the tombstone.
+  whole datagram. It leaves a marker, called a tombstone, that refuses later fragments until a sweep or
+  a lack of room removes it. Then they can start the datagram again, unless its id is remembered.
 - **Shares.** At the moment that a datagram is abandoned to make room, the pool is really full, and
   either its sender is over its share or nobody is. The arriving fragment counts toward both. So a
   sender that's within its share loses nothing for room in a call that leaves anyone over theirs.
-  A fragment is only refused for room if losing its sender's other unpinned datagrams wouldn't have
-  been enough. Then that sender keeps them, and nobody else who's within their share loses any.
+- **Refusals.** A fragment is only refused for room if losing its sender's other unpinned datagrams
+  wouldn't have been enough. Then that sender keeps them, and nobody else who's within their share
+  loses any. It's only refused as `pool_full` while another datagram is pinned.
 - **Pinning.** `pin` works exactly for a datagram that's being rebuilt, and nothing else sets a pin.
-  `pin` and `unpin` change nothing but the pin. Otherwise it ends exactly when its datagram is
-  delivered or reported.
+  `pin` and `unpin` change nothing but the pin. Unless you move it or unpin, it ends exactly when its
+  datagram is delivered or reported.
 - **A pinned datagram** never goes as `pool_full`. It only goes as `over_share` if it alone puts its
   sender over its share, and no other sender is over theirs. So while its sender is within its share,
-  no flood from others can take it. With no pin, no fragment is refused as `pool_full`.
+  no flood from others can take it, though it can still time out or be discarded for a disagreement.
 - **Losses.** A datagram is either left as it was or lost whole. Each loss is reported once, with a
   reason that's true, and nothing else is reported. Nothing is lost for room while the pool has space
   for the fragment's bytes, a sixteenth more and 6 KiB. A sweep takes exactly the datagrams that were
   there at the previous one.
 - **Remembering.** While an id is remembered, nothing under it is delivered or reported, and its
-  fragments change nothing. They're duplicates exactly if it was delivered. Each datagram that's
-  delivered or reported is remembered with that fate, if there are places enough for all that finish
-  in that call, and no other id is. `fate` returns what's remembered.
-- **Forgetting.** An id is only forgotten by `forget`, by a sweep if it has been remembered ever since
-  the previous one ended, or when every place is taken by ids that finished later. The first two
-  always forget it, and `forget` changes no other id and nothing in the pool. After three sweeps in
-  a row, any number can be used again.
-- **The pool.** `used()` is the true count of its blocks, and never passes `pool_size`. A sender is
-  charged for just the blocks that it has. All are given back when their datagrams leave, and two
-  sweeps empty the pool. During `receive`, it may use the three spare blocks that `new` sets aside.
+  fragments change nothing. They come back `:duplicate` exactly if it was delivered. Only delivered or
+  reported datagrams are remembered, and `fate` says truly how each finished. Every one is remembered,
+  unless more than `remember` finish in one call.
+- **Forgetting.** `forget` forgets its id, and changes no other id and nothing in the pool. A sweep
+  forgets the ids that have been remembered ever since the previous one ended. Otherwise an id is only
+  forgotten when every place is taken by ids that finished later. After three sweeps with no fragment
+  between them, any number can be used again.
+- **The pool.** `used()` is the true size of the blocks in use, and never passes `pool_size`. A sender
+  is charged for just the blocks that it has. All are given back when their datagrams leave, and two
+  sweeps in a row empty the pool. While it runs, `receive` may use three spare blocks that `new` sets
+  aside.
 - **No crash.** No packet can make `decode` or `receive` panic or loop forever, and nor can `sweep`.
   `holes`, `fate`, `forget`, `pin`, `unpin`, `pinned`, `used` and `used_by` can't panic, and nor can
   `new`, given valid sizes and a 16-byte secret.
 - **No heap.** `sweep`, `pin` and `unpin` never use the heap, and `receive` only does in a call that
   delivers.
-- **Holes.** `holes` lists exactly the runs of missing bytes, in order.
+- **Holes.** `holes` lists exactly the runs of missing bytes, in order. Until the datagram's end has
+  arrived, the last one runs to the largest size, 2^31 - 1.
 - **Splitting.** Every piece fits the link and says truly where its bytes belong, and the pieces, end
   to end, are the original. They're the fewest that fit, and the mark of a datagram's end is never
   lost. Decoding a packet gives back the fragment that was encoded, or fails if it was cut short.
 
 ### Where the proofs stop
+- Ids are taken on trust. A forged fragment, or one that's left from an earlier datagram with the same
+  id, can be delivered as part of a datagram, or get it discarded even if it's pinned.
+- Room, shares and `too_large` go by the blocks that a datagram has, which include those for holes
+  that it has since filled. That can be ten times its bytes, if they first come as every other byte.
+- The claims count blocks, and not the process's memory, which is more than `pool_size`.
 - The claims on crashes and the heap are for a `report` that does nothing. Yours may panic or
   allocate. They assume that memory doesn't run out for `new`, `holes` or a delivered datagram, and
   that the stack has room for the one recursion, which is at most six calls deep.
@@ -195,7 +204,8 @@ A program that imports the package proves the inner claims again, which takes ab
 
 ## What's only tested
 - Which datagram goes, among those that the rule on shares allows: the oldest or the most stalled
-  first, and the sender that went over first.
+  first, and the sender that went over first. That includes which goes in place of a pinned one, and
+  an unpinned one's place in line.
 - That the ids which finish in one call are forgotten in the order of their reports.
 - The exact number of blocks that a datagram takes, and that a repeated fragment needs no room.
 - The header's layout, that `decode` ignores a link's padding, and the words of a report.
