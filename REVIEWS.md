@@ -1,5 +1,58 @@
 # Reviews
 
+## 2027-01-07, a second look, at c637e64
+One bug: a program that imports the package and receives with it can't be released. No wrong
+delivery, unreported loss or panic was found. The first review's bug, below, is still open.
+
+### Bugs
+1. **`stet release` refuses README.md's example, and the two other importers tried that call
+   `receive`.**
+   - Input, with stet 20270105-b000e3838: `stet new app tool empty`, and in it `stet add DIR
+     net/reassembly`. Put README.md's example in src/main.stet, unchanged, and run `stet release`.
+   - Right answer: it writes out/main. SPEC.md asks for "a package that other programs import",
+     README.md gives these steps, and a release is how a Stet program ships.
+   - What it did: it built nothing, and said:
+     ```
+     deps/net.reassembly/src/history.stet:110:3: error: unproved: This index may be out of range, and
+     `must not panic` covers it. This is in package `net/reassembly`. Its author needs to fix it.
+     ```
+   - It fails every time, with or without `remember`, with `--fresh` or `--thorough`, and after
+     `stet prove deps`. An importer that splits, sweeps, pins and asks for a `fate`, but never calls
+     `receive`, is released. With the same toolchain, the example is released at 0fddffa, before the
+     ticket on overload, and refused at 5571f0c, after it.
+   - Other checks don't show it. slow/importer.sh passes, and so do `stet prove --thorough` and
+     `stet build` in the importer, and `stet release` of this package and of its demo. No index was
+     seen to go out of range in a run.
+
+### For the owner to decide
+README.md or NOTES.md allows each of these, but each could hurt a user. All were seen, with the sizes
+in README.md's example.
+- **Should the sender that went over first pay, however slightly it's over?** 1/1 has 65,000 bytes,
+  which take 68,096 of a 65,536-byte share. Sender 2 then floods. At its 5,373rd one-byte fragment,
+  1/1 is lost as `over_share`, while the flooder holds 4,126,720 bytes and has lost nothing.
+- **Is it all right that `remember` lets one packet silence a datagram?** A forged, empty, whole 1/1,
+  16 bytes in all, is delivered. The real 1/1's fragments then come back `:duplicate`, with no report,
+  and its bytes are never delivered. Without `remember`, they are.
+- **Should one sender be able to push out everyone's ids?** With `remember: 4096`, 4,096 empty
+  datagrams from sender 2 let a repeat of 1/1 be delivered again. Shares don't cover ids.
+- **Should README.md count the blocks of a sparse datagram?** Its "about one more for every 32 pages"
+  only holds for pages that are close together. One byte at the largest offset takes 9 blocks, where
+  that gives about 4, and 32 bytes that are 8 KiB apart take 70, where it gives about 38.
+
+### What was tried
+The first review was mostly of pins. This one was mostly of importers, remembering and large sizes.
+- 5.4 million fragments of known datagrams, split by up to three hops and padded, with sizes on each
+  side of 256 bytes, 8 KiB and 256 KiB, under each setting. A separate log agreed on every delivery,
+  fate and forgotten id, and on the order of sweeps and of losses within a line.
+- An importer, under `stet run`, in which 16 tasks share a receiver and every packet comes twice. Also
+  a `report` that waits and is canceled during a sweep, and a copy of a receiver. All were right.
+- 150,000 random fragments, with the largest ids and offsets, built natively, as JavaScript and as
+  WebAssembly. The three gave the same answers.
+- A 9 GiB pool that remembers 16,777,216 ids, overfilled with 1 MB datagrams. Each was delivered
+  intact or reported. A sweep of 12 million datagrams took 3.5 seconds, and emptied it.
+- Five patterns of ids, with a secret of zeros, took about the same time. With two million holes, a
+  jump from the last to the first took 24 ms, and `holes` took 28 ms. The demo runs as README.md says.
+
 ## 2027-01-07, at 4f243bd
 One small bug, in how much memory a pool takes. No wrong delivery, unreported loss or panic was found.
 
