@@ -27,6 +27,7 @@ These hold with any settings.
 11. Sweeping never uses the heap, and receiving only does for a datagram that it delivers.
 12. Only the caller sets a pin, and it never outlives its datagram.
 13. A receiver that never pins gives the same answers, as fast, as if there were no pins.
+14. A program that imports the package can be released, whichever of its calls and settings it uses.
 
 ## Other rules
 - The caller sets one share for all senders. None is reserved, so a crowd of made-up senders can

@@ -199,8 +199,12 @@ what they mean by a whole datagram and a disagreement, and src/history.stet by r
 - The claim that `receive` doesn't use the heap is on `State.take_in`, which is all of it but the
   few lines that hand over a finished datagram.
 
-A program that imports the package proves the inner claims again, which takes about three minutes once.
-`sh slow/importer.sh` checks that it can, with the example above. Run it after changing a proof.
+A program that imports the package proves the inner claims again, which takes a few minutes once.
+`sh slow/importer.sh` checks that it can be released, with the example above and with a program that
+uses every call and both settings. No other test does, so run it after changing any code or proof.
+
+A program that receives or sweeps can say `must only panic explicitly`. Its release is refused if it
+says `must not panic` or `must terminate`, in spite of the claims on crashes above.
 
 ## What's only tested
 - Which datagram goes, among those that the rule on shares allows: the oldest or the most stalled

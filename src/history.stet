@@ -101,7 +101,9 @@ pub fn History.new(limit: IdLimit, secret: [u8; 16]) -> History {
   }
 }
 
-pub inline fn History.fate(self, id: DatagramId) -> Fate? {
+// This mustn't be `inline`. Its index would then be checked as part of each importer's `receive`,
+// whose release can't prove it.
+pub fn History.fate(self, id: DatagramId) -> Fate? {
   claim never allocates
   claim result == @memory(id)?.fate
 
