@@ -12,15 +12,14 @@ fn status(name: Str) -> Int {
 }
 
 fn main() -> u8 {
-  [mebibytes, remember] = Env.args().filter_map(arg => arg.to_int()) else {
-    Log.line("usage: memory MEBIBYTES IDS")
+  [mebibytes, remember, stalled] = Env.args().filter_map(arg => arg.to_int()) else {
+    Log.line("usage: memory MEBIBYTES IDS STALLED_FIRST(0 or 1)")
     return 2
   }
 
   pool_size = mebibytes << 20
   before = status("VmRSS:")
-  var receiver =
-    Reassembler.new(pool_size, 1 << 20, Random.bytes(16), remember, stalled_first: remember > 0)
+  var receiver = Reassembler.new(pool_size, 1 << 20, Random.bytes(16), remember, stalled == 1)
 
   // This is enough to use every block, and then every place for an id.
   for number in 0..max(5_000_000, pool_size / 256 + remember) {
@@ -28,7 +27,10 @@ fn main() -> u8 {
     _ = receiver.receive(Fragment { id, offset: 0, is_last: false, payload: "a" }, _ => {})
   }
 
+  // The receiver is used after this, or it could be freed before it's measured.
   grown = status("VmHWM:") - before
+  if pool_size - receiver.used() > 1024 { panic("the pool wasn't filled") }
+
   allowed = (readme.bytes_for(pool_size, remember) + readme.fixed_bytes) >> 10
   Console.print("{mebibytes} MiB, {remember} ids: grew by {grown} KiB, and may by {allowed}")
   if grown <= allowed { 0 } else { 1 }
