@@ -115,12 +115,17 @@ anyway, and a later one with the same id isn't pinned.
   disagreement, or for being too large for the pool.
 
 ## Memory and speed
+A receiver takes at most **`pool_size` and 14% more, 44 bytes for each id in `remember`, and 6 MiB,**
+however full it is and with any settings. For a 1 GiB pool and no ids, that's 1,201,521 KiB. The 14%
+is for the blocks' own overhead and the hash table, and the 6 MiB is for the allocator's rounding.
+`new` sets it all aside, though some only becomes resident as it's used. A delivered datagram and a
+list from `holes` are yours, and aren't counted.
+
 The pool is made of 256-byte blocks, and bookkeeping counts toward a share. A partial datagram takes
 a block for its record, one for every 13 holes, one for each 256-byte page that it has bytes in, and
-about one more for every 32 pages. Each sender takes one too. Block tags and the hash table add a
-fixed 9% to `pool_size`. Make the pool large enough for all the datagrams that are in flight
-together, since hardly any finish in one that's many times too small. Each id that can be remembered
-takes 44 bytes, which `new` sets aside outside the pool and the shares.
+about one more for every 32 pages. Each sender takes one too. Make the pool large enough for all the
+datagrams that are in flight together, since hardly any finish in one that's many times too small.
+Remembered ids are outside the pool and the shares.
 
 These times are from bench/main.stet, on one core, with a 64 MiB pool:
 
@@ -218,4 +223,5 @@ tests/ compares outcomes, holes, reports, fates and charges with a plain version
 each setting, on ordinary and forged traffic, with pins, at offsets up to the largest, and with up to
 257 senders. test/scale.stet runs 10,000 datagrams at once, half a million holes and a pin in a flood,
 test/remembering.stet the most ids, and slow/largest.stet the largest datagram. Speed is only
-measured, by bench/main.stet, and an id's 44 bytes were measured by hand.
+measured, by bench/main.stet, and so is memory, by `sh slow/memory.sh` in a native build on x86-64
+Linux. Run that after changing what a block or an id holds.

@@ -14,7 +14,7 @@ import ./fragments { DatagramId }
 import ./ledger { Account, Partial }
 import ./queues { Kind, Links }
 
-// No kind of block is larger than a page of this many bytes.
+// A page holds this many bytes, and every block is charged as one. In memory, a block takes 280.
 pub const block_size = 256
 
 pub const index_bits = 5

@@ -2,8 +2,8 @@
 import reassembly { IdLimit, PoolSize }
 
 // The part of a receiver's memory that doesn't depend on its settings.
-pub const fixed_bytes = 0
+pub const fixed_bytes = 6 << 20
 
 pub fn bytes_for(pool_size: PoolSize, remember: IdLimit) -> Int {
-  pool_size + pool_size * 9 / 100 + 44 * remember
+  pool_size + pool_size * 14 / 100 + 44 * remember
 }
