@@ -1,4 +1,5 @@
 // Checks that a sender is never charged more blocks than README.md says.
+import random { Rng }
 import reassembly { DatagramId, Fragment, Offset, Reassembler }
 import ./readme
 
@@ -31,4 +32,41 @@ test "single bytes cost more the further they're spread, and no more than the RE
 
 test "65,000 bytes in order take more than 64 KiB, and no more than the README says" {
   expect charge_for(piece(0, 65_000).split(1500).list()) == 68_096
+}
+
+// The most that a datagram and its fragments can have, as powers of two.
+type LengthBits = Int where 0 <= it <= 31
+type SizeBits = Int where 0 <= it <= 12
+
+// Many of these begin near the start of a stretch of some size, and a few are marked as last.
+fn any_piece(edit rng: Rng, length: Offset, size_bits: SizeBits) -> Fragment {
+  size = min(rng.below((1 << size_bits) + 1), length)
+  if rng.chance(0.03) {
+    return Fragment { ..piece(length - size, size), is_last: true }
+  }
+
+  offset = rng.below(length - size + 1)
+  if rng.chance(0.5) { return piece(offset, size) }
+  stretch = 256 << (5 * rng.below(5))
+  piece(max(offset - offset % stretch - rng.below(3), 0), size)
+}
+
+test "the README's count is the charge after every fragment, however the bytes are spread" (
+  seed: u32,
+  length_bits: LengthBits,
+  size_bits: SizeBits,
+) {
+  var rng = random.new(seed), receiver = Reassembler.new(1 << 20, 64 << 10, [7; 16])
+  var fragments = List<Fragment>(), most_holes = 1
+  length = rng.below(1 << length_bits)
+  for _ in 0..60 {
+    fragment = any_piece(edit rng, length, size_bits)
+    fragments.push(fragment)
+    if receiver.receive(fragment, _ => {}) is :delivered(_) { return }
+
+    holes = receiver.holes(id) else panic("nothing here disagrees or fills the pool")
+    most_holes = max(most_holes, holes.size)
+    expect most_holes <= min(fragments.size, length / 2) + 1
+    expect receiver.used_by(id.sender) == (1 + readme.blocks_for(fragments, most_holes)) * 256
+  }
 }
