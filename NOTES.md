@@ -28,7 +28,8 @@ These hold with any settings.
 12. Only the caller sets a pin, and it never outlives its datagram.
 13. A receiver that never pins gives the same answers, as fast, as if there were no pins.
 14. A program that imports the package can be released, whichever of its calls and settings it uses.
-15. A receiver never takes more memory than README.md says.
+15. A receiver never takes more memory, and a sender is never charged more blocks, than README.md
+    says.
 
 ## Other rules
 - The caller sets one share for all senders. None is reserved, so a crowd of made-up senders can

@@ -108,11 +108,38 @@ usual report. That's the arriving fragment's own datagram, if it can't fit besid
 A receiver has one pin, which takes no room. It lasts until you move it, you call `unpin()`, or its
 datagram is delivered or reported. An unpinned datagram has the place in line that it would have had
 anyway, and a later one with the same id isn't pinned.
-- **Shares come first, so make the share large enough for it,** bookkeeping included. A sender that's
-  over its share pays with its other datagrams. If the pinned one alone puts it over, that goes as
-  `over_share` when room runs out and no other sender is over theirs.
+- **Shares come first, so make the share large enough for it,** as the next section shows. A sender
+  that's over its share pays with its other datagrams. If the pinned one alone puts it over, that goes
+  as `over_share` when room runs out and no other sender is over theirs.
 - **It gets no more time.** It still times out at its second sweep. It's also still discarded for a
   disagreement, or for being too large for the pool.
+
+## Choosing a share
+The pool is made of 256-byte blocks, and bookkeeping counts toward a share. A sender is charged one
+block for itself, one for each tombstone, and these for each partial datagram:
+
+1. **One for its record.**
+2. **One for every 13 holes,** rounded up, by the most that it has had at once. Until its end has
+   arrived, what follows its last byte is a hole too. If you don't know how many there will be, take
+   the number of its fragments or half its size, whichever is less, and add one.
+3. **One for each stretch that has any of its bytes.** Cut it from offset 0 into stretches of 256
+   bytes, and count those that have a byte. Do the same for 8 KiB, 256 KiB, 8 MiB, 256 MiB and 2 GiB
+   in turn, but stop after the first size that's more than its highest offset.
+
+| What has arrived | Sender and record | For holes | For stretches | Blocks |
+|-|-:|-:|-|-:|
+| One byte at offset 0 | 2 | 1 | 1 | 4 |
+| One byte at the largest offset | 2 | 1 | 1 + 1 + 1 + 1 + 1 + 1 | 9 |
+| 32 bytes from 0, 256 bytes apart | 2 | 3 | 32 + 1 | 38 |
+| 32 bytes from 0, 8 KiB apart | 2 | 3 | 32 + 32 + 1 | 70 |
+| 32 bytes from 0, 64 MiB apart | 2 | 3 | 32 + 32 + 32 + 32 + 8 + 1 | 142 |
+| The first 65,000 bytes, in order | 2 | 1 | 254 + 8 + 1 | 266 |
+
+So 65,000 bytes don't fit a share of 64 KiB, which is 256 blocks. Say that's your largest datagram,
+and it arrives at MTU 1,500 as 44 fragments, in any order. Allow for 45 holes, which take 4 blocks.
+That makes 2 + 4 + 263 = 269 blocks, so **choose a share of at least 68,864 bytes,** and add 268
+blocks for each other such datagram that a sender may have in flight. If hops or resends could split
+it in any way, allow for 32,501 holes, which makes 2,766 blocks, or 708,096 bytes.
 
 ## Memory and speed
 A receiver takes at most **`pool_size` and 14% more, 44 bytes for each id in `remember`, and 6 MiB,**
@@ -121,11 +148,8 @@ is for the blocks' own overhead and the hash table, and the 6 MiB is for the all
 `new` sets it all aside, though some only becomes resident as it's used. A delivered datagram and a
 list from `holes` are yours, and aren't counted.
 
-The pool is made of 256-byte blocks, and bookkeeping counts toward a share. A partial datagram takes
-a block for its record, one for every 13 holes, one for each 256-byte page that it has bytes in, and
-about one more for every 32 pages. Each sender takes one too. Make the pool large enough for all the
-datagrams that are in flight together, since hardly any finish in one that's many times too small.
-Remembered ids are outside the pool and the shares.
+Make the pool large enough for all the datagrams that are in flight together, since hardly any finish
+in one that's many times too small. Remembered ids are outside the pool and the shares.
 
 These times are from bench/main.stet, on one core, with a 64 MiB pool:
 
@@ -194,7 +218,7 @@ what they mean by a whole datagram and a disagreement, and src/history.stet by r
 - Ids are taken on trust. A forged fragment, or one that's left from an earlier datagram with the same
   id, can be delivered as part of a datagram, or get it discarded even if it's pinned.
 - Room, shares and `too_large` go by the blocks that a datagram has, which include those for holes
-  that it has since filled. That can be ten times its bytes, if they first come as every other byte.
+  that it has since filled. That can be eleven times its size, if it first comes as every other byte.
 - The claims count blocks, and not the process's memory, which is more than `pool_size`.
 - The claims on crashes and the heap are for a `report` that does nothing. Yours may panic or
   allocate. They assume that memory doesn't run out for `new`, `holes` or a delivered datagram, and
@@ -216,7 +240,7 @@ says `must not panic` or `must terminate`, in spite of the claims on crashes abo
   first, and the sender that went over first. That includes which goes in place of a pinned one, and
   an unpinned one's place in line.
 - That the ids which finish in one call are forgotten in the order of their reports.
-- The exact number of blocks that a datagram takes, and that a repeated fragment needs no room.
+- The count of a datagram's blocks that's given above, and that a repeated fragment needs no room.
 - The header's layout, that `decode` ignores a link's padding, and the words of a report.
 
 tests/ compares outcomes, holes, reports, fates and charges with a plain version, with and without

@@ -34,6 +34,34 @@ test "65,000 bytes in order take more than 64 KiB, and no more than the README s
   expect charge_for(piece(0, 65_000).split(1500).list()) == 68_096
 }
 
+// Pins the image, floods the pool from other senders, and returns whether the image was delivered.
+fn survives_a_flood(share: Size, fragments: [Fragment]) -> Bool {
+  var receiver = Reassembler.new(share + 4096, share, [7; 16])
+  for fragment in fragments {
+    expect receiver.receive(fragment, _ => {}) == :incomplete
+  }
+
+  expect receiver.pin(id)
+  for sender in 2..100 {
+    other = Fragment { ..piece(0, 1), id: DatagramId { sender: u32(sender), number: 1 } }
+    _ = receiver.receive(other, _ => {})
+  }
+
+  receiver.receive(Fragment { ..piece(65_000, 0), is_last: true }, _ => {}) == :delivered(image)
+}
+
+test "the README's share saves a pinned 65,000 bytes in any order, and 64 KiB doesn't" (seed: u32) {
+  var rng = random.new(seed), fragments = piece(0, 65_000).split(1500).list()
+  rng.shuffle(edit fragments)
+  expect fragments.size == 44
+  expect survives_a_flood(68_864, fragments) and not survives_a_flood(64 << 10, fragments)
+}
+
+test "the README's larger share is just enough for the most holes that 65,000 bytes can have" {
+  fragments = List.filled_by(32_500, i => piece(2 * i + 1, 1)) + [piece(0, 65_000)]
+  expect survives_a_flood(708_096, fragments) and not survives_a_flood(708_095, fragments)
+}
+
 // The most that a datagram and its fragments can have, as powers of two.
 type LengthBits = Int where 0 <= it <= 31
 type SizeBits = Int where 0 <= it <= 12

@@ -10,8 +10,14 @@ pub fn bytes_for(pool_size: PoolSize, remember: IdLimit) -> Int {
 
 // The blocks of a partial datagram that has had these fragments, without the one for its sender.
 pub fn blocks_for(fragments: [Fragment], most_holes: Int) -> Int {
-  pages = stretches(fragments, 256).size
-  1 + most_holes.ceil_div(13) + pages + pages / 32
+  var blocks = 1 + most_holes.ceil_div(13)
+  for size in [256, 8 << 10, 256 << 10, 8 << 20, 256 << 20, 2 << 30] {
+    numbers = stretches(fragments, size)
+    blocks += numbers.size
+    if numbers.all(number => number == 0) { break }
+  }
+
+  blocks
 }
 
 // Cuts a datagram into stretches of this size, and returns the numbers of those that have a byte.
