@@ -82,6 +82,14 @@ they do for 3,000 datagrams that need 1,233 KiB at their peak, in a 1,024 KiB po
 fill, or if links repeat packets. A datagram finishes when it's delivered or reported. While its id
 is remembered, its fragments come back `:duplicate` if it was delivered and otherwise `:discarded`,
 without being compared, reported or given any room.
+- **One forged packet can silence a datagram.** An empty, whole datagram takes just 16 bytes. If it
+  comes first, it's delivered and its id is remembered. The real one's fragments then come back
+  `:duplicate`, with no report, and it's never delivered. Without `remember`, both would be. A receiver
+  can't tell which is real, so if packets can be forged, do one of these:
+  - Authenticate each packet before you pass it to `receive`.
+  - Check each delivered datagram, as by a signature inside it, and call `forget(id)` at once if it's
+    false. Any real fragments that were turned away before that have to be sent again.
+  - Leave `remember` off.
 - **How many.** Remember at least as many as can finish, at the busiest, while one datagram's
   fragments are still arriving. Count those that are abandoned, and those of a single fragment. A
   sweep forgets an id within two intervals, so there's no use for more than finish in that time.
@@ -216,7 +224,8 @@ what they mean by a whole datagram and a disagreement, and src/history.stet by r
 
 ### Where the proofs stop
 - Ids are taken on trust. A forged fragment, or one that's left from an earlier datagram with the same
-  id, can be delivered as part of a datagram, or get it discarded even if it's pinned.
+  id, can be delivered as part of a datagram, or get it discarded even if it's pinned. With
+  `remember`, it can be delivered in its place, and the real one is then turned away.
 - Room, shares and `too_large` go by the blocks that a datagram has, which include those for holes
   that it has since filled. That can be eleven times its size, if it first comes as every other byte.
 - The claims count blocks, and not the process's memory, which is more than `pool_size`.

@@ -320,6 +320,26 @@ test "a delivered datagram's fragments are duplicates until its second sweep" {
   expect receiver.reports.is_empty()
 }
 
+test "a forged whole datagram silences the real one until the caller forgets its id" {
+  var receiver = Receiver.new(16_384, share: 256, remember: 8)
+  expect receiver.receive(last(1, 1, 0, "")) == delivered("")
+  expect receiver.receive(middle(1, 1, 0, "a")) == :duplicate
+  expect receiver.receive(last(1, 1, 1, "b")) == :duplicate
+  expect receiver.fate(1, 1) == :delivered
+  receiver.forget(1, 1)
+  receiver.start(1, 1)
+  expect receiver.can_finish(1, 1) and receiver.reports.is_empty()
+}
+
+test "a forged whole datagram silences nothing if its id isn't remembered, or is forgotten at once" {
+  remember = each(0, 8)
+  var receiver = Receiver.new(16_384, share: 256, remember: remember)
+  expect receiver.receive(last(1, 1, 0, "")) == delivered("")
+  if remember > 0 { receiver.forget(1, 1) }
+  receiver.start(1, 1)
+  expect receiver.can_finish(1, 1) and receiver.reports.is_empty()
+}
+
 test "the id that finished first is forgotten first, however lately it was repeated" {
   var receiver = Receiver.new(4096, share: 4096, remember: 2)
   outcomes = [u32(1), 2, 1, 3, 2, 1].map(number => receiver.receive(last(1, number, 0, "a")))
