@@ -1,10 +1,7 @@
 # Notes
 
 ## Open questions
-- Should a pin outrank shares? The ticket passes over the pinned datagram whenever one has to go, but
-  rule 4, from SPEC.md, makes a sender over its share lose its datagrams first. Rule 4 is kept: the
-  pinned datagram goes as `over_share` if it alone puts its sender over its share, and no other sender
-  is over theirs. So a pin only makes sure of a datagram that fits in a share.
+None.
 
 ## Rules that must always hold
 These hold with any settings.
@@ -37,7 +34,8 @@ These hold with any settings.
 - Only sweeps time a datagram out.
 - An arriving fragment counts toward its sender's share before anything is abandoned for it.
 - If several senders are over their share, the one that went over first pays until it's back within
-  its share, and then the next. It pays even if the fragment is then refused.
+  its share, and then the next. It pays however slightly it's over, and even if the fragment is then
+  refused.
 - A datagram's age runs from its first fragment. The oldest goes first for room, or with
   `stalled_first`, the one that has gone longest without progress. The one that needs the room is
   passed over, unless its sender has to pay and would still have to after losing all its others that
@@ -47,6 +45,8 @@ These hold with any settings.
 - The pinned datagram is passed over for room, and the next in line goes. If its sender is over its
   share with nothing else to lose, the next sender that's over pays, even if the pinned one then has
   to go too. It still times out, is discarded for a disagreement, and can be `too_large`.
+- A pin doesn't outrank shares, so it only makes sure of a datagram that fits in one. It may leave no
+  room for others.
 - A datagram that can't fit in the pool beside the pinned one goes itself, unless rule 4 takes the
   pinned one. It's reported as `over_share` if its sender is over its share, and else as `pool_full`.
 - If the pinned datagram needs room, and its sender would still have to pay after losing all its

@@ -1,4 +1,6 @@
 # Reviews
+Both bugs below have since been fixed, and the owner has settled the questions. README.md and
+NOTES.md say what holds today.
 
 ## 2027-01-07, a second look, at c637e64
 One bug: a program that imports the package and receives with it can't be released. No wrong
