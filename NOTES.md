@@ -1,7 +1,9 @@
 # Notes
 
 ## Open questions
-None.
+- Does rule 14 cover a program that says `must not panic` or `must terminate`? It's taken not to, as
+  those are the program's own demands, and not calls or settings of the package. One that says either,
+  and receives or sweeps, is refused a release, as README.md says.
 
 ## Rules that must always hold
 These hold with any settings.

@@ -132,7 +132,7 @@ block for itself, one for each tombstone, and these for each partial datagram:
    the number of its fragments or half its size, whichever is less, and add one.
 3. **One for each stretch that has any of its bytes.** Cut it from offset 0 into stretches of 256
    bytes, and count those that have a byte. Do the same for 8 KiB, 256 KiB, 8 MiB, 256 MiB and 2 GiB
-   in turn, but stop after the first size that's more than its highest offset.
+   in turn, but stop after the first size that's more than the offset of its last byte.
 
 | What has arrived | Sender and record | For holes | For stretches | Blocks |
 |-|-:|-:|-|-:|
@@ -225,7 +225,7 @@ what they mean by a whole datagram and a disagreement, and src/history.stet by r
 ### Where the proofs stop
 - Ids are taken on trust. A forged fragment, or one that's left from an earlier datagram with the same
   id, can be delivered as part of a datagram, or get it discarded even if it's pinned. With
-  `remember`, it can be delivered in its place, and the real one is then turned away.
+  `remember`, a forged whole datagram can get the real one turned away.
 - Room, shares and `too_large` go by the blocks that a datagram has, which include those for holes
   that it has since filled. That can be eleven times its size, if it first comes as every other byte.
 - The claims count blocks, and not the process's memory, which is more than `pool_size`.
