@@ -15,6 +15,10 @@ fn Receiver.new(
   Receiver { reassembler }
 }
 
+fn Receiver.in_bytes(pool_size: PoolSize, share: Size) -> Receiver {
+  Receiver { reassembler: Reassembler.new(pool_size, share, [7; 16]) }
+}
+
 fn Receiver.receive(edit self, fragment: Fragment) -> Outcome {
   @reassembler.receive(fragment, report => @reports.push(flattened(report)))
 }
@@ -113,6 +117,27 @@ test "one wrong byte in an overlap discards the datagram, even from a fragment t
   expect receiver.reports == [(1, 1, :conflicting_bytes)]
 }
 
+test "a fragment that disagrees on both a byte and the end is reported once, for the end" {
+  var receiver = Receiver.new(4096, share: 256), lines = List<Text>()
+  expect receiver.receive(middle(1, 1, 0, "abc")) == :incomplete
+  _ = receiver.reassembler.receive(last(1, 1, 0, "X"), report => lines.push("{report}"))
+  expect lines == ["abandoned datagram 1 from sender 1: fragments disagree about where it ends"]
+}
+
+test "an empty fragment starts a datagram, and disagrees with an end before its offset" {
+  var receiver = Receiver.new(4096, share: 256)
+  id = DatagramId { sender: 1, number: 1 }
+  expect receiver.receive(middle(1, 1, 500, "")) == :incomplete
+  expect receiver.reassembler.used() == 768
+  expect receiver.reassembler.holes(id) == [Hole { start: 0, end: 2_147_483_647 }].list()
+  expect receiver.pin(1, 1)
+
+  expect receiver.receive(last(1, 1, 0, "ab")) == :discarded
+  expect receiver.reports == [(1, 1, :conflicting_lengths)]
+  expect receiver.pinned() is none and receiver.reassembler.holes(id) is none
+  expect receiver.reassembler.used() == 512
+}
+
 test "when room runs out the oldest datagram goes, unless it's the one that needs the room" {
   var receiver = Receiver.new(11)
   for number in 1..=4 { receiver.start(1, u32(number)) }
@@ -151,6 +176,40 @@ test "a pool that's too small for anything says so" {
   var receiver = Receiver.new(each(0..4))
   expect receiver.receive(middle(1, 1, 0, "a")) == :discarded
   expect receiver.reports == [(1, 1, :too_large)] and receiver.reassembler.used() == 0
+}
+
+test "a pool's size is rounded down to whole blocks" {
+  var receiver = Receiver.in_bytes(1023, share: 64 << 10)
+  expect receiver.receive(middle(1, 1, 0, "a")) == :discarded
+  expect receiver.reports == [(1, 1, :too_large)]
+
+  receiver = Receiver.in_bytes(1279, share: 64 << 10)
+  receiver.start(1, 1)
+  expect receiver.reassembler.used() == 1024
+  expect receiver.receive(middle(1, 1, 256, "b")) == :discarded
+  expect receiver.reports == [(1, 1, :too_large)] and receiver.reassembler.used() == 0
+}
+
+test "a share is rounded down to whole blocks" {
+  (share, reason) = each((1023, Reason.over_share), (1024, Reason.pool_full))
+  var receiver = Receiver.in_bytes(2048, share)
+  for sender in 1..=3 { receiver.start(u32(sender), 1) }
+  expect receiver.reports == [(1, 1, reason)]
+}
+
+test "a sender that goes over its share again pays after one that stayed over" {
+  var receiver = Receiver.new(18, share: 4)
+  for sender in [u32(1), 2] {
+    for number in [u32(1), 2] { receiver.start(sender, number) }
+  }
+
+  expect receiver.can_finish(1, 2)
+  receiver.start(1, 3)
+  receiver.start(3, 1)
+  expect receiver.reports.is_empty()
+  receiver.start(4, 1)
+  expect receiver.reports == [(2, 1, :over_share), (1, 1, :over_share)]
+  expect receiver.reassembler.used() == 4096
 }
 
 test "a flood only costs the sender that's over its share, though another's datagram is older" {
@@ -453,6 +512,17 @@ test "a pin ends with a delivery, and a later datagram with that id isn't pinned
   expect receiver.pin(1, 1) and receiver.can_finish(1, 1)
   receiver.start(1, 1)
   expect receiver.pinned() is none
+}
+
+test "a pinned datagram that's delivered is remembered, and can't be pinned again" {
+  var receiver = Receiver.new(4096, share: 256, remember: 8, stalled_first: true)
+  receiver.start(1, 1)
+  expect receiver.pin(1, 1)
+  expect receiver.receive(last(1, 1, 0, "abc")) == delivered("abc")
+  expect receiver.pinned() is none and not receiver.pin(1, 1)
+  expect receiver.fate(1, 1) == :delivered
+  expect receiver.receive(middle(1, 1, 0, "a")) == :duplicate
+  expect receiver.reassembler.used() == 0
 }
 
 test "a pinned datagram still times out, which ends the pin" {

@@ -31,6 +31,21 @@ test "a fragment may reach the largest size, but not pass it" {
   expect Fragment.decode(packet) fails :too_long
 }
 
+// Returns the words of the failure to decode a packet.
+fn complaint(packet: [u8]) -> Text? {
+  _ = Fragment.decode(packet) catch invalid { return "{invalid}" }
+  none
+}
+
+test "a packet that's both cut short and too long is refused as cut short" {
+  var packet = List<u8>()
+  for word in [u32(1), 1, 2_147_483_646, 2] { packet.put_be32(word) }
+  packet.push('a')
+  expect complaint(packet) == "the packet is cut short"
+  packet.push('b')
+  expect complaint(packet) == "a datagram can't be longer than 2147483647 bytes"
+}
+
 test "a datagram is split, and a later hop splits a piece again" {
   pieces = Fragment.whole(id, "abcdefgh").split(header_size + 5).list()
   expect pieces == [
