@@ -10,7 +10,7 @@ import ./src/fates
 import ./src/fragments
 import ./src/history { History }
 import ./src/holes
-import ./src/ledger { Ledger, Partial }
+import ./src/ledger { Ledger, Partial, Shortage }
 import ./src/pages { most_blocks_for }
 import ./src/pool { BlockId, Pool, block_size, max_blocks }
 import ./src/received

@@ -1,9 +1,9 @@
 // Keeps a record of each partial datagram and each sender, with the blocks that they're charged
-// for, and chooses what to abandon when room runs out. The records are blocks of the pool too.
+// for. The records are blocks of the pool too. victims.stet chooses among them when room runs out.
 
 must not panic
 
-part proofs/ledger
+part victims, proofs/ledger, proofs/victims
 
 import ./assembly { Assembly }
 import ./directory { Directory, Hash, keyed_hash }
@@ -33,9 +33,6 @@ pub data Account {
   blocks: Size = 0,
   partials: Queue = Queue.new(:own_partials),
 }
-
-// The datagram to abandon next.
-pub data Victim { record: BlockId, is_over_share: Bool }
 
 // Sizes are in blocks. Each queue is in the order that its records joined it. With `stalled_first`,
 // a datagram that makes progress rejoins `by_progress` and its account's queue. Without it,
@@ -76,36 +73,6 @@ pub spec fn Ledger.blocks_without(self, pool: Pool, partial: Partial) -> Int {
 
 pub spec fn Ledger.is_anyone_over(self, pool: Pool) -> Bool {
   any sender: u32 { @blocks_of(pool, sender) > @share }
-}
-
-// Even with its sender's other unpinned datagrams gone, this one would overfill both the share and
-// the pool. Or else it can't fit beside a pinned datagram that wouldn't give way to it.
-pub spec fn Ledger.is_unaffordable(
-  self,
-  pool: Pool,
-  partial: Partial,
-  pinned: Partial?,
-  capacity: Int,
-) -> Bool {
-  sender = partial.id.sender
-  spared = if pinned is some(other) and other.id != partial.id { other.blocks } else { 0 }
-  is_own = pinned?.id.sender == sender
-  kept = 1 + partial.blocks + if is_own { spared } else { 0 }
-  kept_by_others = if not is_own and 0 < spared < @share { 1 + spared } else { 0 }
-  (kept > @share and @blocks - @blocks_of(pool, sender) + kept > capacity)
-    or kept + kept_by_others > capacity
-}
-
-// This datagram alone puts its sender over its share, and no other sender is over theirs.
-pub spec fn Ledger.is_last_over(self, pool: Pool, partial: Partial) -> Bool {
-  partial.blocks + 1 > @share and every sender: u32 {
-    sender == partial.id.sender or @blocks_of(pool, sender) <= @share
-  }
-}
-
-// This datagram is all that its sender has, and that sender isn't the one that needs the room.
-pub spec fn Ledger.is_only_one(self, pool: Pool, partial: Partial, needy: Partial) -> Bool {
-  partial.id.sender != needy.id.sender and @blocks_of(pool, partial.id.sender) == partial.blocks + 1
 }
 
 // Nothing has changed but one datagram's record, and its sender's charge.
@@ -291,125 +258,6 @@ pub fn Ledger.note_progress(edit self, edit pool: Pool, record: BlockId) {
   prove @is_queued(pool, none)
   prove @knows_who_is_over(pool)
   prove @is_balanced(pool)
-}
-
-// Chooses the datagram to abandon when the one in `growing` needs room. Senders that are over their
-// share pay first, in the order that they went over it. `growing` is making progress, so it's only
-// chosen if losing others wouldn't save it. `pinned` is only chosen if its sender has to pay, and
-// nobody else who's over their share can.
-pub fn Ledger.choose_victim(
-  self,
-  pool: Pool,
-  growing: BlockId,
-  pinned: BlockId?,
-  capacity: Size,
-) -> Victim {
-  spec needy = pool.partials[growing]
-
-  proved require @is_valid(pool) and pool.partials.has(growing)
-  proved require if pinned is some(record) { pool.partials.has(record) }
-  proved require needy.blocks < capacity < @blocks
-  claim never allocates
-  claim pool.partials.get(result.record) is some(victim)
-    and @records.get(victim.id) == result.record
-    and if result.is_over_share {
-      @blocks_of(pool, victim.id.sender) > @share
-    } else {
-      not @is_anyone_over(pool)
-    }
-
-  claim if pool.partials[result.record].id.sender == needy.id.sender or not result.is_over_share {
-    (result.record == growing) == @is_unaffordable(pool, needy, partial_at(pool, pinned), capacity)
-  }
-
-  claim if result.record == pinned {
-    result.is_over_share
-      and @is_last_over(pool, pool.partials[result.record])
-      and (result.record == growing or @is_only_one(pool, pool.partials[result.record], needy))
-  }
-
-  proof @covers(pool, growing)
-  proof @over_share.first_is_earliest(pool.links_of(:accounts_over_share))
-  if @over_share.first is some(payer) {
-    var record = @next_loss(pool, payer, growing, pinned, capacity)
-    if record == pinned and @over_share.first_except(pool, payer) is some(next_payer) {
-      record = @next_loss(pool, next_payer, growing, pinned, capacity)
-    }
-
-    return Victim { record, is_over_share: true }
-  }
-
-  if pinned is not none and @is_hopeless(pool, growing, pinned, capacity) {
-    return Victim { record: growing, is_over_share: false }
-  }
-
-  proof @is_not_alone(pool, growing, pinned else growing)
-  queue = if @stalled_first { @by_progress } else { @partials }
-  record = queue.first_except(pool, growing, pinned) else panic("those two alone fit the pool")
-  Victim { record, is_over_share: false }
-}
-
-// Returns the datagram that a sender who's over its share would lose next.
-fn Ledger.next_loss(
-  self,
-  pool: Pool,
-  payer: BlockId,
-  growing: BlockId,
-  pinned: BlockId?,
-  capacity: Size,
-) -> BlockId {
-  spec needy = pool.partials[growing]
-
-  proved require @is_valid(pool)
-    and pool.partials.has(growing)
-    and needy.blocks < capacity < @blocks
-  proved require if pinned is some(record) { pool.partials.has(record) }
-  proved require pool.accounts.get(payer) is some(account) and account.blocks > @share
-  claim pool.partials.get(result)?.account == payer
-  claim if payer == needy.account {
-    (result == growing) == @is_unaffordable(pool, needy, partial_at(pool, pinned), capacity)
-  }
-
-  claim if result == pinned {
-    pool.partials[result].blocks + 1 > @share
-      and (result == growing or @is_only_one(pool, pool.partials[result], needy))
-  }
-
-  if payer == pool.partial(growing).account and @is_hopeless(pool, growing, pinned, capacity) {
-    return growing
-  }
-
-  proof @has_sibling(pool, payer, growing, pinned else growing)
-  own = pool.account(payer).partials
-  own.first_except(pool, growing, pinned) else pinned else panic("the payer has another datagram")
-}
-
-// Returns whether `growing` would have to go even if its sender lost all its others but `pinned`.
-// That's asked before each loss, so that those aren't lost for a fragment that's then refused.
-fn Ledger.is_hopeless(
-  self,
-  pool: Pool,
-  growing: BlockId,
-  pinned: BlockId?,
-  capacity: Size,
-) -> Bool {
-  proved require @is_valid(pool) and pool.partials.has(growing)
-  proved require if pinned is some(record) { pool.partials.has(record) }
-  claim result == @is_unaffordable(pool, pool.partials[growing], partial_at(pool, pinned), capacity)
-
-  partial = pool.partial(growing)
-  var kept = 1 + partial.blocks, kept_by_others = 0
-  if pinned is some(record) and record != growing {
-    spared = pool.partial(record)
-    if spared.account == partial.account {
-      kept += spared.blocks
-    } else if 1 + spared.blocks <= @share {
-      kept_by_others = 1 + spared.blocks
-    }
-  }
-
-  freed = pool.account(partial.account).blocks - kept
-  (kept > @share and @blocks - freed > capacity) or kept + kept_by_others > capacity
 }
 
 // Returns the oldest record, if it was opened before this period began.

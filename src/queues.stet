@@ -167,7 +167,8 @@ pub spec fn Queue.treats_alike(
     and (@has(record) or now.get(record) == before.get(record))
 }
 
-// Returns the first record that isn't spared.
+// Returns the first record that isn't spared. At most two are, and none is in a queue twice, so
+// there's no need to look past the third.
 pub fn Queue.first_except(
   self,
   pool: Pool,

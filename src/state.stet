@@ -143,8 +143,7 @@ fn State.hold(
   proof @ledger.covers(@pool, record)
   prove @remembers_reports(start.history)
 
-  // Even alone in the pool, it would have to leave a block for its sender's account.
-  if @pool.partial(record).blocks >= @capacity {
+  if @pool.partial(record).is_too_large(@capacity) {
     @abandon(record, :too_large, report, proof_only(id), proof_only(start.history))
     return :discarded
   }
@@ -157,7 +156,8 @@ fn State.hold(
   :incomplete
 }
 
-// Abandons datagrams until all that's charged fits. Returns false if this one was among them.
+// Abandons the datagrams that victims.stet chooses, until all that's charged fits. Returns false if
+// this one was among them.
 fn State.make_room(
   edit self,
   record: BlockId,
@@ -208,7 +208,7 @@ fn State.make_room(
     decreases @ledger.blocks
 
     pinned = if @pinned is some(pinned_id) { @ledger.find(@pool, pinned_id) } else { none }
-    victim = @ledger.choose_victim(@pool, record, pinned, @capacity)
+    victim = @ledger.choose_victim(@pool, Shortage { growing: record, pinned, capacity: @capacity })
     spec before = self
     spec lost = @pool.partials[victim.record]
     prove (victim.record == pinned) == (@pinned == lost.id)

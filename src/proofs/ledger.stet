@@ -140,8 +140,6 @@ spec fn add_up(total: Int, partials: Partials, accounts: Accounts) -> Bool {
     }
 }
 
-spec fn partial_at(pool: Pool, record: BlockId?) -> Partial? { pool.partials.get(try record) }
-
 // With no sender, these count every sender's datagrams.
 spec fn charge(partial: Partial?, sender: u32?) -> Int {
   if partial is some(own) and (sender is none or sender == own.id.sender) { own.blocks } else { 0 }
@@ -309,63 +307,6 @@ proof fn Ledger.has_no_idle_account(self, pool: Pool) {
     if pool.accounts.get(key) is some(account) {
       account.partials.first is some(first) and pool.partials.get(first)?.account == key
     }
-  }
-}
-
-// What two records are charged, counted once if they're the same.
-spec fn charge_of_both(partials: Partials, one: BlockId, two: BlockId, sender: u32?) -> Int {
-  charge(partials.get(one), sender) + if one == two { 0 } else { charge(partials.get(two), sender) }
-}
-
-proof fn only_two_charged(partials: Partials, one: BlockId, two: BlockId, sender: u32?) {
-  require every other: BlockId {
-    other == one or other == two or charge(partials.get(other), sender) == 0
-  }
-
-  claim charged(partials, sender) == charge_of_both(partials, one, two, sender)
-
-  nothing_charged(partials.without(one).without(two), sender)
-  charged_after_removal(partials.without(one), two)
-  charged_after_removal(partials, one)
-}
-
-// If more is charged than for two datagrams and their accounts, there's another. They may be the
-// same.
-proof fn Ledger.is_not_alone(self, pool: Pool, one: BlockId, two: BlockId) {
-  spec accounts = if pool.partials[one].account == pool.partials[two].account { 1 } else { 2 }
-
-  require @is_valid(pool) and pool.partials.has(one) and pool.partials.has(two)
-  require @blocks > charge_of_both(pool.partials, one, two, none) + accounts
-
-  claim any other: BlockId { other != one and other != two and @partials.has(other) }
-
-  if every other: BlockId { other == one or other == two or not pool.partials.has(other) } {
-    only_two_charged(pool.partials, one, two, none)
-    @has_no_idle_account(pool)
-    prove pool.accounts
-        .without(pool.partials[one].account)
-        .without(pool.partials[two].account)
-        .size()
-      == 0
-  }
-}
-
-// A sender has a datagram besides these two, or else it has one of them and is charged for no
-// other.
-proof fn Ledger.has_sibling(self, pool: Pool, key: BlockId, one: BlockId, two: BlockId) {
-  spec account = pool.accounts[key]
-
-  require @is_valid(pool) and pool.accounts.has(key)
-
-  claim (any other: BlockId {
-    other != one and other != two and account.partials.has(other)
-  }) or 1 < account.blocks == 1 + charge_of_both(pool.partials, one, two, account.sender)
-
-  @has_balance(pool, account.sender)
-  if every other: BlockId {
-    other == one or other == two or pool.partials.get(other)?.account != key
-  } {
-    only_two_charged(pool.partials, one, two, account.sender)
   }
 }
 
