@@ -420,12 +420,12 @@ pub spec fn Reassembler.turn(self, id: DatagramId) -> Int? { @state.history.memo
 // It has been remembered ever since the latest sweep ended, so the next will forget it.
 pub spec fn Reassembler.is_expiring(self, id: DatagramId) -> Bool { @state.history.is_stale(id) }
 
-// The id wasn't remembered, and now is, unless others from the same call have taken every place.
+// The id wasn't remembered, and now is, unless others from the same call have taken every slot.
 pub spec fn Reassembler.learns(self, was: Reassembler, id: DatagramId, fate: Fate) -> Bool {
   @state.history.has_added(was.state.history, id, fate)
 }
 
-// It knows the same of the id as before, unless ids that finished later have taken every place.
+// It knows the same of the id as before, unless ids that finished later have taken every slot.
 pub spec fn Reassembler.recalls(self, was: Reassembler, id: DatagramId) -> Bool {
   @state.history.has_kept(was.state.history, id)
 }

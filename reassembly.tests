@@ -467,7 +467,7 @@ test "with both settings, a sender's stalled datagram goes first, and each loss 
   expect receiver.reassembler.used() == 2048
 }
 
-test "forgetting frees a place, and does nothing to an id that isn't remembered" {
+test "forgetting frees a slot, and does nothing to an id that isn't remembered" {
   var receiver = Receiver.new(100, remember: 2)
   receiver.start(2, 1)
   for number in [u32(1), 2] { _ = receiver.receive(last(1, number, 0, "a")) }

@@ -1,36 +1,37 @@
-// A hash table that finds blocks of a pool. It has a bucket and a link for each block, so it never
-// fills up or grows. The keys stay in the blocks.
+// A hash table that finds which slot holds a key. The ledger has one for the pool's records, and
+// the history one for remembered ids. It has a bucket and a link for each slot, so it never fills
+// up or grows. The keys stay in the slots.
 
 must not panic
 
 import siphash
-import ./pool { BlockId, max_blocks }
+import ./slots { Slot, max_slots }
 
 pub type Hash = distinct u32
 
-// What proofs know of a block that was added. Ranks fall along a bucket's chain.
+// What proofs know of a slot that was added. Ranks fall along a bucket's chain.
 pub spec data Listing { hash: Hash, rank: Int }
 
 pub type Directory {
   pub readonly secret: [u8; 16],
-  buckets: List<BlockId?>,
-  next_in_bucket: List<BlockId?>,
-  listings: ProofOnly<SpecMap<BlockId, Listing>> = proof_only(SpecMap()),
+  buckets: List<Slot?>,
+  next_in_bucket: List<Slot?>,
+  listings: ProofOnly<SpecMap<Slot, Listing>> = proof_only(SpecMap()),
 }
-  claim 0 < @buckets.size <= max_blocks and @next_in_bucket.size == @buckets.size
+  claim 0 < @buckets.size <= max_slots and @next_in_bucket.size == @buckets.size
   claim are_chained(@buckets, @next_in_bucket, @listings)
 
 pub spec fn Directory.size(self) -> Int { @buckets.size }
 
-// The hash that a block was added with, unless it isn't in the table.
-pub spec fn Directory.hash_of(self, block: BlockId) -> Hash? { @listings.get(block)?.hash }
+// The hash that a slot was added with, unless it isn't in the table.
+pub spec fn Directory.hash_of(self, slot: Slot) -> Hash? { @listings.get(slot)?.hash }
 
 // Senders choose the keys, so the secret stops them from aiming all of those at one bucket.
-pub fn Directory.new(pool_size: u32, secret: [u8; 16]) -> Directory {
-  proved require 0 < pool_size <= max_blocks
-  claim result.size() == pool_size and every block: BlockId { result.hash_of(block) is none }
+pub fn Directory.new(slot_count: u32, secret: [u8; 16]) -> Directory {
+  proved require 0 < slot_count <= max_slots
+  claim result.size() == slot_count and every slot: Slot { result.hash_of(slot) is none }
 
-  empty: List<BlockId?> = List.filled(pool_size, none)
+  empty: List<Slot?> = List.filled(slot_count, none)
   Directory { secret, buckets: empty, next_in_bucket: empty }
 }
 
@@ -43,75 +44,75 @@ pub fn keyed_hash(secret: [u8; 16], key: u64) -> Hash {
   Hash.wrap(siphash.siphash13(secret, key, []))
 }
 
-pub fn Directory.find(self, hash: Hash, has_key: pure fn(BlockId) -> Bool) -> BlockId? {
-  claim if result is some(block) { @hash_of(block) is not none and has_key(block) }
+pub fn Directory.find(self, hash: Hash, has_key: pure fn(Slot) -> Bool) -> Slot? {
+  claim if result is some(slot) { @hash_of(slot) is not none and has_key(slot) }
   claim if result is none {
-    every block: BlockId {
-      if @hash_of(block) == hash { not has_key(block) }
+    every slot: Slot {
+      if @hash_of(slot) == hash { not has_key(slot) }
     }
   }
 
   spec bucket = bucket_for(hash, @buckets.size)
-  var block = try @buckets[bucket_for(hash, @buckets.size)]
-  while not has_key(block) {
-    invariant is_in(@listings, @buckets.size, bucket, block)
-    invariant every other: BlockId {
-      if @hash_of(other) == hash and rank(@listings, other) > rank(@listings, block) {
+  var slot = try @buckets[bucket_for(hash, @buckets.size)]
+  while not has_key(slot) {
+    invariant is_in(@listings, @buckets.size, bucket, slot)
+    invariant every other: Slot {
+      if @hash_of(other) == hash and rank(@listings, other) > rank(@listings, slot) {
         not has_key(other)
       }
     }
 
-    decreases rank(@listings, block)
+    decreases rank(@listings, slot)
 
-    block = try @next_in_bucket[u32(block)]
+    slot = try @next_in_bucket[u32(slot)]
   }
 
-  block
+  slot
 }
 
-pub fn Directory.add(edit self, hash: Hash, block: BlockId) {
-  proved require u32(block) < @size() and @hash_of(block) is none
+pub fn Directory.add(edit self, hash: Hash, slot: Slot) {
+  proved require u32(slot) < @size() and @hash_of(slot) is none
   claim @size() == (old self).size() and @secret == old @secret
-  claim every other: BlockId {
-    @hash_of(other) == if other == block { some(hash) } else { (old self).hash_of(other) }
+  claim every other: Slot {
+    @hash_of(other) == if other == slot { some(hash) } else { (old self).hash_of(other) }
   }
 
   bucket = bucket_for(hash, @buckets.size)
   spec highest = if @buckets[bucket] is some(first) { rank(@listings, first) + 1 } else { 0 }
-  @next_in_bucket[u32(block)] = @buckets[bucket]
-  @buckets[bucket] = block
-  @listings = proof_only(@listings.with_entry(block, Listing { hash, rank: highest }))
+  @next_in_bucket[u32(slot)] = @buckets[bucket]
+  @buckets[bucket] = slot
+  @listings = proof_only(@listings.with_entry(slot, Listing { hash, rank: highest }))
 }
 
-pub fn Directory.remove(edit self, hash: Hash, block: BlockId) {
-  proved require @hash_of(block) == hash
+pub fn Directory.remove(edit self, hash: Hash, slot: Slot) {
+  proved require @hash_of(slot) == hash
   claim @size() == (old self).size() and @secret == old @secret
-  claim every other: BlockId {
-    @hash_of(other) == if other == block { none } else { (old self).hash_of(other) }
+  claim every other: Slot {
+    @hash_of(other) == if other == slot { none } else { (old self).hash_of(other) }
   }
 
   bucket = bucket_for(hash, @buckets.size)
-  next = @next_in_bucket[u32(block)]
-  if @buckets[bucket] == block {
+  next = @next_in_bucket[u32(slot)]
+  if @buckets[bucket] == slot {
     @buckets[bucket] = next
   } else {
-    previous = @previous(bucket, block) else panic("only a block that was added is removed")
+    previous = @previous(bucket, slot) else panic("only a slot that was added is removed")
     @next_in_bucket[u32(previous)] = next
   }
 
-  @listings = proof_only(@listings.without(block))
+  @listings = proof_only(@listings.without(slot))
 }
 
-fn Directory.previous(self, bucket: Size, block: BlockId) -> BlockId? {
-  proved require is_in(@listings, @buckets.size, bucket, block) and @buckets[bucket] != block
+fn Directory.previous(self, bucket: Size, slot: Slot) -> Slot? {
+  proved require is_in(@listings, @buckets.size, bucket, slot) and @buckets[bucket] != slot
   claim result is some(previous)
     and is_in(@listings, @buckets.size, bucket, previous)
-    and @next_in_bucket[u32(previous)] == block
+    and @next_in_bucket[u32(previous)] == slot
 
   var previous = try @buckets[bucket]
-  while @next_in_bucket[u32(previous)] != block {
+  while @next_in_bucket[u32(previous)] != slot {
     invariant is_in(@listings, @buckets.size, bucket, previous)
-    invariant rank(@listings, previous) > rank(@listings, block)
+    invariant rank(@listings, previous) > rank(@listings, slot)
     decreases rank(@listings, previous)
 
     previous = try @next_in_bucket[u32(previous)]
@@ -122,51 +123,47 @@ fn Directory.previous(self, bucket: Size, block: BlockId) -> BlockId? {
 
 // Scales a hash to the number of buckets, which is cheaper than a remainder.
 fn bucket_for(hash: Hash, buckets: Int) -> Size {
-  require 0 < buckets <= max_blocks
+  require 0 < buckets <= max_slots
   claim result < buckets
 
   (Int(u32(hash)) * buckets) >> 32
 }
 
-spec fn rank(listings: SpecMap<BlockId, Listing>, block: BlockId) -> Int {
-  listings.get(block)?.rank else -1
+spec fn rank(listings: SpecMap<Slot, Listing>, slot: Slot) -> Int {
+  listings.get(slot)?.rank else -1
 }
 
-spec fn is_in(listings: SpecMap<BlockId, Listing>, size: Int, bucket: Int, block: BlockId) -> Bool {
-  0 < size <= max_blocks
-    and u32(block) < size
-    and listings.get(block) is some(listing)
+spec fn is_in(listings: SpecMap<Slot, Listing>, size: Int, bucket: Int, slot: Slot) -> Bool {
+  0 < size <= max_slots
+    and u32(slot) < size
+    and listings.get(slot) is some(listing)
     and listing.rank >= 0
     and bucket_for(listing.hash, size) == bucket
 }
 
-// Each bucket's chain has exactly the blocks whose hashes belong in it, from the highest rank down.
-spec fn are_chained(
-  buckets: [BlockId?],
-  next: [BlockId?],
-  listings: SpecMap<BlockId, Listing>,
-) -> Bool {
+// Each bucket's chain has exactly the slots whose hashes belong in it, from the highest rank down.
+spec fn are_chained(buckets: [Slot?], next: [Slot?], listings: SpecMap<Slot, Listing>) -> Bool {
   opaque
   size = buckets.size
-  0 < size <= max_blocks
+  0 < size <= max_slots
     and next.size == size
     and (every bucket in 0..size {
       if buckets[bucket] is some(first) { is_in(listings, size, bucket, first) }
     })
-    and (every block: BlockId {
-      if listings.get(block) is some(listing) {
+    and (every slot: Slot {
+      if listings.get(slot) is some(listing) {
         bucket = bucket_for(listing.hash, size)
-        is_in(listings, size, bucket, block)
+        is_in(listings, size, bucket, slot)
           and buckets[bucket] is some(first)
           and listing.rank <= rank(listings, first)
-          and (if next[u32(block)] is some(after) {
+          and (if next[u32(slot)] is some(after) {
             is_in(listings, size, bucket, after) and rank(listings, after) < listing.rank
           })
-          and every other: BlockId {
-            if other != block
+          and every other: Slot {
+            if other != slot
                 and is_in(listings, size, bucket, other)
                 and rank(listings, other) <= listing.rank {
-              next[u32(block)] is some(after) and rank(listings, other) <= rank(listings, after)
+              next[u32(slot)] is some(after) and rank(listings, other) <= rank(listings, after)
             }
           }
       }

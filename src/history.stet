@@ -6,7 +6,8 @@ import ./directory { Directory, Hash }
 import ./fates { Fate, Reason }
 import ./fragments { DatagramId }
 import ./ledger { Period, hash_of }
-import ./lineup { Lineup, Place }
+import ./lineup { Lineup }
+import ./slots { Slot }
 
 // How many ids to remember.
 pub type IdLimit = Int where 0 <= it <= 1 << 24
@@ -14,11 +15,11 @@ pub type IdLimit = Int where 0 <= it <= 1 << 24
 data Entry { id: DatagramId, hash: Hash, fate: Fate, finished_in: Period }
 
 // What proofs know of a remembered id. One that finished later has a higher turn.
-pub spec data Memory { fate: Fate, turn: Int, finished_in: Period, place: Place }
+pub spec data Memory { fate: Fate, turn: Int, finished_in: Period, slot: Slot }
 
 type Memories = SpecMap<DatagramId, Memory>
 
-// There's an entry for each place of the lineup, and it means nothing while that place is free.
+// There's an entry for each slot of the lineup, and it means nothing while that slot is free.
 pub type History {
   entries: List<Entry>,
   lineup: Lineup,
@@ -45,7 +46,7 @@ pub spec fn History.continues(self, was: History) -> Bool {
   @limit() == was.limit() and @period == was.period and @next_turn() >= was.next_turn()
 }
 
-// Every place is taken, and all by ids that finished at this turn or later.
+// Every slot is taken, and all by ids that finished at this turn or later.
 pub spec fn History.is_full_from(self, turn: Int) -> Bool {
   @is_full() and every id: DatagramId {
     if @memory(id) is some(memory) { memory.turn >= turn }
@@ -58,7 +59,7 @@ pub spec fn History.has_kept(self, was: History, id: DatagramId) -> Bool {
     or (@memory(id) is none and was.memory(id) is some(memory) and @is_full_from(memory.turn + 1))
 }
 
-// The id has been remembered since then, unless other new ones have taken every place.
+// The id has been remembered since then, unless other new ones have taken every slot.
 pub spec fn History.has_added(self, was: History, id: DatagramId, fate: Fate) -> Bool {
   was.memory(id) is none
     and if @memory(id) is some(memory) {
@@ -112,7 +113,7 @@ pub fn History.fate(self, id: DatagramId) -> Fate? {
   @entries[u32(try @find(id))].fate
 }
 
-// Remembers an id. If there's no place for it, the one that finished first is forgotten.
+// Remembers an id. If there's no slot for it, the one that finished first is forgotten.
 pub fn History.add(edit self, id: DatagramId, fate: Fate) {
   proved require @memory(id) is none
   claim never allocates
@@ -120,16 +121,16 @@ pub fn History.add(edit self, id: DatagramId, fate: Fate) {
 
   if @entries.is_empty() { return }
   if @lineup.count == @entries.size {
-    @remove(@lineup.earliest() else panic("a full lineup has a first place"))
+    @remove(@lineup.earliest() else panic("a full lineup has a first slot"))
   }
 
   spec turn = @lineup.next_turn()
   hash = hash_of(@directory.secret, id)
-  place = @lineup.join()
-  @entries[u32(place)] = Entry { id, hash, fate, finished_in: @period }
-  @directory.add(hash, place)
+  slot = @lineup.join()
+  @entries[u32(slot)] = Entry { id, hash, fate, finished_in: @period }
+  @directory.add(hash, slot)
   @memories =
-    proof_only(@memories.with_entry(id, Memory { fate, turn, finished_in: @period, place }))
+    proof_only(@memories.with_entry(id, Memory { fate, turn, finished_in: @period, slot }))
 }
 
 pub fn History.forget(edit self, id: DatagramId) {
@@ -140,7 +141,7 @@ pub fn History.forget(edit self, id: DatagramId) {
     other == id or identical(@memory(other), (old self).memory(other))
   }
 
-  if @find(id) is some(place) { @remove(place) }
+  if @find(id) is some(slot) { @remove(slot) }
 }
 
 // Forgets the ids that have been remembered ever since this period began.
@@ -153,14 +154,14 @@ pub fn History.forget_stale(edit self) {
     identical(@memory(id), if was.is_stale(id) { none } else { was.memory(id) })
   }
 
-  while @lineup.earliest() is some(place) and @entries[u32(place)].finished_in != @period {
+  while @lineup.earliest() is some(slot) and @entries[u32(slot)].finished_in != @period {
     invariant every id: DatagramId {
       identical(@memory(id), was.memory(id)) or (was.is_stale(id) and @memory(id) is none)
     }
 
     decreases @lineup.count
 
-    @remove(place)
+    @remove(slot)
   }
 }
 
@@ -171,22 +172,22 @@ pub fn History.begin_period(edit self) {
   @period +%= 1
 }
 
-fn History.find(self, id: DatagramId) -> Place? {
-  claim result == @memory(id)?.place
+fn History.find(self, id: DatagramId) -> Slot? {
+  claim result == @memory(id)?.slot
 
   hash = hash_of(@directory.secret, id)
-  @directory.find(hash, place => @entries.get(u32(place))?.id == id)
+  @directory.find(hash, slot => @entries.get(u32(slot))?.id == id)
 }
 
-fn History.remove(edit self, place: Place) {
-  proved require @lineup.turn(place) is not none
-  claim identical(@memories, (old @memories).without(@entries[u32(place)].id))
+fn History.remove(edit self, slot: Slot) {
+  proved require @lineup.turn(slot) is not none
+  claim identical(@memories, (old @memories).without(@entries[u32(slot)].id))
   claim identical(@entries, old @entries) and @period == old @period
   claim @next_turn() == (old self).next_turn() and @lineup.count == old @lineup.count - 1
 
-  entry = @entries[u32(place)]
-  @directory.remove(entry.hash, place)
-  @lineup.leave(place)
+  entry = @entries[u32(slot)]
+  @directory.remove(entry.hash, slot)
+  @lineup.leave(slot)
   @memories = proof_only(@memories.without(entry.id))
 }
 
@@ -203,7 +204,7 @@ pub proof fn History.still_follows(
   claim @follows(start, reports.with_entry(id, reason))
 }
 
-// Each remembered id has one place, and the lineup and the hash table have just those.
+// Each remembered id has one slot, and the lineup and the hash table have just those.
 spec fn are_listed(
   entries: [Entry],
   lineup: Lineup,
@@ -213,18 +214,18 @@ spec fn are_listed(
   opaque
   (every id: DatagramId {
     if memories.get(id) is some(memory) {
-      entries.get(u32(memory.place)) is some(entry)
+      entries.get(u32(memory.slot)) is some(entry)
         and entry.id == id
         and entry.hash == hash_of(directory.secret, id)
         and entry.fate == memory.fate
         and entry.finished_in == memory.finished_in
-        and lineup.turn(memory.place) == memory.turn
-        and directory.hash_of(memory.place) == entry.hash
+        and lineup.turn(memory.slot) == memory.turn
+        and directory.hash_of(memory.slot) == entry.hash
     }
   })
-    and every place: Place {
-      if lineup.turn(place) is not none or directory.hash_of(place) is not none {
-        entries.get(u32(place)) is some(entry) and memories.get(entry.id)?.place == place
+    and every slot: Slot {
+      if lineup.turn(slot) is not none or directory.hash_of(slot) is not none {
+        entries.get(u32(slot)) is some(entry) and memories.get(entry.id)?.slot == slot
       }
     }
 }

@@ -1,8 +1,8 @@
 type Step = join | leave(u8)
 
-test "places stay in the order that they were taken, and none is taken twice" (steps: List<Step>) {
+test "slots stay in the order that they were taken, and none is taken twice" (steps: List<Step>) {
   size = each(1, 2, 5)
-  var lineup = Lineup.new(u32(size)), taken = List<Place>()
+  var lineup = Lineup.new(u32(size)), taken = List<Slot>()
   for step in steps {
     match step {
       :join if taken.size < size => taken.push_unique(lineup.join())
@@ -13,9 +13,9 @@ test "places stay in the order that they were taken, and none is taken twice" (s
     expect lineup.count == taken.size and lineup.earliest() == taken.first()
   }
 
-  for place in taken {
-    expect lineup.earliest() == place
-    lineup.leave(place)
+  for slot in taken {
+    expect lineup.earliest() == slot
+    lineup.leave(slot)
   }
 
   expect lineup.earliest() is none

@@ -178,8 +178,8 @@ pub fn Pages.free(self, edit pool: Pool) {
   root = @root else return
   var left = @tree
   @free_tree(edit pool, root, @height, proof_only(0), edit left)
-  prove every place: Place { not left.has(place) } by {
-    has_ancestor(@tree, @root, @height, place, @height)
+  prove every node: Node { not left.has(node) } by {
+    has_ancestor(@tree, @root, @height, node, @height)
   }
 }
 
@@ -358,14 +358,14 @@ fn Pages.free_tree(
 ) {
   proved require is_shaped(@tree, @root, @height) and is_stored(pool.holding(@owner), @tree, left)
   proved require @tree.get((level, number)) == block
-  proved require every place: Place {
-    if @tree.has(place) and is_under(place, level, number) { left.has(place) }
+  proved require every node: Node {
+    if @tree.has(node) and is_under(node, level, number) { left.has(node) }
   }
 
   claim pool.changed_only(old pool, @owner) and is_stored(pool.holding(@owner), @tree, left)
   claim pool.used - left.size() == old pool.used - (old left).size()
-  claim every place: Place {
-    left.has(place) == ((old left).has(place) and not is_under(place, level, number))
+  claim every node: Node {
+    left.has(node) == ((old left).has(node) and not is_under(node, level, number))
   }
 
   decreases level
@@ -373,19 +373,19 @@ fn Pages.free_tree(
   if level > 0 {
     for entry in 0..index_size {
       invariant pool.changed_only(old pool, @owner) and is_stored(pool.holding(@owner), @tree, left)
-      invariant every place: Place {
-        left.has(place)
-          == ((old left).has(place) and not is_under_entries(place, level, number, entry))
+      invariant every node: Node {
+        left.has(node)
+          == ((old left).has(node) and not is_under_entries(node, level, number, entry))
       }
 
       prove left.has((level, number))
       if pool.entry(block, entry, @owner) is some(child) {
         @free_tree(edit pool, child, level - 1, proof_only(number * index_size + entry), edit left)
       } else {
-        prove every place: Place {
-          if @tree.has(place) { not is_under(place, level - 1, number * index_size + entry) }
+        prove every node: Node {
+          if @tree.has(node) { not is_under(node, level - 1, number * index_size + entry) }
         } by {
-          has_ancestor(@tree, @root, @height, place, level - 1)
+          has_ancestor(@tree, @root, @height, node, level - 1)
         }
       }
     }

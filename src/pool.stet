@@ -13,6 +13,7 @@ part proofs/pool
 import ./fragments { DatagramId }
 import ./ledger { Account, Partial }
 import ./queues { Kind, Links }
+import ./slots { Slot }
 
 // A page holds this many bytes, and every block is charged as one. In memory, a block takes 280.
 pub const block_size = 256
@@ -24,7 +25,7 @@ pub const holes_per_block = 13
 // This keeps a HoleId within 32 bits.
 pub const max_blocks = 0xffff_ffff / holes_per_block
 
-pub type BlockId = distinct u32
+pub type BlockId = Slot
 
 pub type Block =
   | free(BlockId?)

@@ -2,8 +2,8 @@
 part of pages
 
 // A level, and a number in that level.
-type Place = (Int, Int)
-type Tree = SpecMap<Place, BlockId>
+type Node = (Int, Int)
+type Tree = SpecMap<Node, BlockId>
 
 spec fn ancestor(number: Int, levels: Int) -> Int {
   decreases levels
@@ -28,34 +28,34 @@ spec fn lowest_height(page: Int) -> Int {
   }
 }
 
-spec fn is_under(place: Place, level: Int, number: Int) -> Bool {
-  place.0 <= level and ancestor(place.1, level - place.0) == number
+spec fn is_under(node: Node, level: Int, number: Int) -> Bool {
+  node.0 <= level and ancestor(node.1, level - node.0) == number
 }
 
 // It's under one of the first entries of an index.
-spec fn is_under_entries(place: Place, level: Int, number: Int, entries: Int) -> Bool {
-  place.0 < level and 0 <= ancestor(place.1, level - 1 - place.0) - number * index_size < entries
+spec fn is_under_entries(node: Node, level: Int, number: Int, entries: Int) -> Bool {
+  node.0 < level and 0 <= ancestor(node.1, level - 1 - node.0) - number * index_size < entries
 }
 
-// Each block but the root has a parent, and no block is in two places.
+// Each block but the root has a parent, and no block is at two nodes.
 spec fn is_shaped(tree: Tree, root: BlockId?, height: Int) -> Bool {
   opaque
   root == tree.get((height, 0))
     and (root is not none or (tree.size() == 0 and height == 0))
-    and (every place: Place {
-      if tree.has(place) {
-        0 <= place.0 <= height
-          and 0 <= place.1 < 1 << 23
-          and if place.0 == height {
-            place.1 == 0
+    and (every node: Node {
+      if tree.has(node) {
+        0 <= node.0 <= height
+          and 0 <= node.1 < 1 << 23
+          and if node.0 == height {
+            node.1 == 0
           } else {
-            tree.has((place.0 + 1, place.1 / index_size))
+            tree.has((node.0 + 1, node.1 / index_size))
           }
       }
     })
-    and every place: Place {
-      every other: Place {
-        if tree.has(place) and place != other { tree.get(place) != tree.get(other) }
+    and every node: Node {
+      every other: Node {
+        if tree.has(node) and node != other { tree.get(node) != tree.get(other) }
       }
     }
 }
@@ -63,14 +63,14 @@ spec fn is_shaped(tree: Tree, root: BlockId?, height: Int) -> Bool {
 // The pool has these blocks of the tree, and their entries lead to their children.
 spec fn is_stored(holding: Holding, tree: Tree, blocks: Tree) -> Bool {
   opaque
-  every place: Place {
-    if blocks.get(place) is some(block) {
-      tree.get(place) == block
-        and if place.0 == 0 {
+  every node: Node {
+    if blocks.get(node) is some(block) {
+      tree.get(node) == block
+        and if node.0 == 0 {
           holding.get(block) is some(:page(_))
         } else {
           holding.get(block) is some(:index(index)) and every entry in 0..index_size {
-            index[entry] == tree.get((place.0 - 1, place.1 * index_size + entry))
+            index[entry] == tree.get((node.0 - 1, node.1 * index_size + entry))
           }
         }
     }
@@ -107,8 +107,8 @@ spec fn Goal.is_valid(self) -> Bool {
   0 <= @first <= @last < 1 << 23 and lowest_height(@last) <= @top <= max_height and @kept >= 0
 }
 
-spec fn Goal.wants(self, place: Place) -> Bool {
-  (level, number) = place
+spec fn Goal.wants(self, node: Node) -> Bool {
+  (level, number) = node
   0 <= level <= @top
     and (ancestor(@first, level) <= number <= ancestor(@last, level)
       or (level > @kept and number == 0))
@@ -134,7 +134,7 @@ spec fn lacking_below(tree: Tree, goal: Goal, levels: Int) -> Int {
     + if level > goal.kept and first > 0 and not tree.has((level, 0)) { 1 } else { 0 }
 }
 
-// How many of the places that a write wants have no block yet.
+// How many of the nodes that a write wants have no block yet.
 spec fn lacking(tree: Tree, goal: Goal) -> Int {
   opaque
 
@@ -159,8 +159,8 @@ spec fn Pages.extends(self, pool: Pool, was: Pages, before: Pool) -> Bool {
     and pool.changed_only(before, @owner)
     and @is_valid(pool.holding(@owner))
     and pool.used - @tree.size() == before.used - was.tree.size()
-    and every place: Place {
-      if was.tree.has(place) { @tree.has(place) }
+    and every node: Node {
+      if was.tree.has(node) { @tree.has(node) }
     }
 }
 
@@ -170,12 +170,12 @@ spec fn Pages.keeps_bytes(self, holding: Holding, was: Pages, before: Holding) -
   }
 }
 
-spec fn Pages.added(self, pool: Pool, was: Pages, before: Pool, place: Place) -> Bool {
+spec fn Pages.added(self, pool: Pool, was: Pages, before: Pool, node: Node) -> Bool {
   @extends(pool, was, before)
     and @keeps_bytes(pool.holding(@owner), was, before.holding(@owner))
     and pool.used == before.used + 1
-    and @tree.get(place) is some(block)
-    and identical(@tree, was.tree.with_entry(place, block))
+    and @tree.get(node) is some(block)
+    and identical(@tree, was.tree.with_entry(node, block))
 }
 
 // Each block that it has gained was one that the goal lacked.
@@ -226,44 +226,44 @@ proof fn top_is_root(page: Int, levels: Int) {
   claim ancestor(page, levels) == 0
 }
 
-proof fn has_ancestor(tree: Tree, root: BlockId?, height: Int, place: Place, level: Int) {
+proof fn has_ancestor(tree: Tree, root: BlockId?, height: Int, node: Node, level: Int) {
   require is_shaped(tree, root, height)
-  decreases level - place.0
-  claim if tree.has(place) and place.0 <= level <= height {
-    tree.has((level, ancestor(place.1, level - place.0)))
+  decreases level - node.0
+  claim if tree.has(node) and node.0 <= level <= height {
+    tree.has((level, ancestor(node.1, level - node.0)))
   }
 
-  if place.0 < level { has_ancestor(tree, root, height, place, level - 1) }
+  if node.0 < level { has_ancestor(tree, root, height, node, level - 1) }
 }
 
 proof fn absent_after_adding(
   tree: Tree,
-  place: Place,
+  node: Node,
   block: BlockId,
   level: Int,
   from: Int,
   to: Int,
 ) {
-  require 0 <= place.0 <= max_height and 0 <= place.1 < 1 << 23 and not tree.has(place)
+  require 0 <= node.0 <= max_height and 0 <= node.1 < 1 << 23 and not tree.has(node)
   decreases to - from
-  claim absent(tree.with_entry(place, block), level, from, to)
-    == absent(tree, level, from, to) - if place.0 == level and from <= place.1 < to { 1 } else { 0 }
+  claim absent(tree.with_entry(node, block), level, from, to)
+    == absent(tree, level, from, to) - if node.0 == level and from <= node.1 < to { 1 } else { 0 }
 
-  if from < to { absent_after_adding(tree, place, block, level, from, to - 1) }
+  if from < to { absent_after_adding(tree, node, block, level, from, to - 1) }
 }
 
-proof fn lacking_after_adding(tree: Tree, goal: Goal, place: Place, block: BlockId, levels: Int) {
-  require goal.is_valid() and goal.wants(place) and not tree.has(place)
+proof fn lacking_after_adding(tree: Tree, goal: Goal, node: Node, block: BlockId, levels: Int) {
+  require goal.is_valid() and goal.wants(node) and not tree.has(node)
   decreases levels
-  claim lacking_below(tree.with_entry(place, block), goal, levels)
-    == lacking_below(tree, goal, levels) - if place.0 < levels { 1 } else { 0 }
+  claim lacking_below(tree.with_entry(node, block), goal, levels)
+    == lacking_below(tree, goal, levels) - if node.0 < levels { 1 } else { 0 }
 
   if levels > 0 {
     level = levels - 1
-    lacking_after_adding(tree, goal, place, block, level)
+    lacking_after_adding(tree, goal, node, block, level)
     absent_after_adding(
       tree,
-      place,
+      node,
       block,
       level,
       ancestor(goal.first, level),
@@ -272,14 +272,14 @@ proof fn lacking_after_adding(tree: Tree, goal: Goal, place: Place, block: Block
   }
 }
 
-proof fn one_fewer_lacking(tree: Tree, goal: Goal, place: Place) {
-  require goal.is_valid() and goal.wants(place) and not tree.has(place)
+proof fn one_fewer_lacking(tree: Tree, goal: Goal, node: Node) {
+  require goal.is_valid() and goal.wants(node) and not tree.has(node)
   claim lacking(tree, goal) > 0
   claim every block: BlockId {
-    lacking(tree.with_entry(place, block), goal) == lacking(tree, goal) - 1
+    lacking(tree.with_entry(node, block), goal) == lacking(tree, goal) - 1
   }
 
-  lacking_after_adding(tree, goal, place, BlockId(0), goal.top + 1)
+  lacking_after_adding(tree, goal, node, BlockId(0), goal.top + 1)
 }
 
 // Once the pages are there, so are the indexes above them.
