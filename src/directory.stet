@@ -44,7 +44,9 @@ pub fn keyed_hash(secret: [u8; 16], key: u64) -> Hash {
   Hash.wrap(siphash.siphash13(secret, key, []))
 }
 
-pub fn Directory.find(self, hash: Hash, has_key: pure fn(Slot) -> Bool) -> Slot? {
+// This mustn't be `pub`. Its indexes would then have to be proved without the claims, for any
+// closure that an importer might pass, and `stet add` would refuse the package.
+internal fn Directory.find(self, hash: Hash, has_key: pure fn(Slot) -> Bool) -> Slot? {
   claim if result is some(slot) { @hash_of(slot) is not none and has_key(slot) }
   claim if result is none {
     every slot: Slot {

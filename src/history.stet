@@ -179,7 +179,8 @@ fn History.find(self, id: DatagramId) -> Slot? {
   @directory.find(hash, slot => @entries.get(u32(slot))?.id == id)
 }
 
-fn History.remove(edit self, slot: Slot) {
+// A full history calls this for every id that it adds, so it's `inline`.
+inline fn History.remove(edit self, slot: Slot) {
   proved require @lineup.turn(slot) is not none
   claim identical(@memories, (old @memories).without(@entries[u32(slot)].id))
   claim identical(@entries, old @entries) and @period == old @period

@@ -8,8 +8,8 @@ part victims, proofs/ledger, proofs/victims
 import ./assembly { Assembly }
 import ./directory { Directory, Hash, keyed_hash }
 import ./fragments { DatagramId }
-import ./pool { BlockId, Pool, max_blocks }
-import ./queues { Kind, Links, Queue }
+import ./pool { BlockId, Kind, Pool, max_blocks }
+import ./queues { LinkMap, Queue }
 
 // The time between two sweeps. No record outlives a second sweep, so these can wrap around.
 pub type Period = u32
@@ -31,7 +31,7 @@ pub data Account {
   sender: u32,
   hash: Hash,
   blocks: Size = 0,
-  partials: Queue = Queue.new(:own_partials),
+  partials: Queue<Kind> = Queue.new(:own_partials),
 }
 
 // Sizes are in blocks. Each queue is in the order that its records joined it. With `stalled_first`,
@@ -41,9 +41,9 @@ pub type Ledger {
   pub readonly share: Size,
   stalled_first: Bool,
   directory: Directory,
-  partials: Queue = Queue.new(:all_partials),
-  by_progress: Queue = Queue.new(:partials_by_progress),
-  over_share: Queue = Queue.new(:accounts_over_share),
+  partials: Queue<Kind> = Queue.new(:all_partials),
+  by_progress: Queue<Kind> = Queue.new(:partials_by_progress),
+  over_share: Queue<Kind> = Queue.new(:accounts_over_share),
   pub readonly period: Period = 0,
   pub readonly blocks: Size = 0,
   pub readonly records: ProofOnly<SpecMap<DatagramId, BlockId>> = proof_only(SpecMap()),

@@ -3,38 +3,78 @@
 
 must not panic
 
-import ./queues { Links, Ticket }
+import ./queues { LinkMap, LinkStore, Links, Queue, with_next, with_previous }
 import ./slots { Slot, max_slots }
 
-type Tickets = SpecMap<Slot, Ticket>
-
-// The slots in `spare[count..]` are free.
+// The slots that are taken are in the queue, and those in `spare[count..]` are free.
 pub type Lineup {
-  links: List<Links>,
+  queue: Queue<Taken> = Queue.new(Taken {}),
+  table: LinkTable,
   spare: List<Slot>,
   pub readonly count: Size = 0,
-  first: Slot? = none,
-  last: Slot? = none,
-  tickets: ProofOnly<Tickets> = proof_only(SpecMap()),
-  next_ticket: ProofOnly<Ticket> = proof_only(Ticket { number: 0 }),
 }
-  claim @count <= @spare.size <= max_slots and @links.size == @spare.size
-  claim are_free(@spare, @count, @tickets)
-  claim are_linked(@links, @first, @last, @tickets, @next_ticket.number)
+  claim @count <= @spare.size <= max_slots and @table.by_slot.size == @spare.size
+  claim are_free(@spare, @count, @queue)
+  claim @queue.is_linked(@table.in_use)
+    and every slot: Slot { @table.in_use.has(slot) == @queue.has(slot) }
+
+// A lineup has just this one kind of queue.
+data Taken {}
+
+// Has the links of each slot, which mean nothing while that slot is free.
+type LinkTable { by_slot: List<Links>, in_use: ProofOnly<LinkMap> = proof_only(SpecMap()) }
+  claim every slot: Slot {
+    if @in_use.get(slot) is some(own) { @by_slot.get(u32(slot)) == own }
+  }
+
+LinkTable is LinkStore<Taken> {
+  spec fn links_of(self, _kind: Taken) -> LinkMap { @in_use }
+  spec fn can_join(self, _kind: Taken, slot: Slot) -> Bool { u32(slot) < @by_slot.size }
+
+  spec fn relinked_only(self, before: LinkTable, _kind: Taken) -> Bool {
+    @by_slot.size == before.by_slot.size
+  }
+
+  fn links(self, _kind: Taken, slot: Slot) -> Links { @by_slot[u32(slot)] }
+
+  fn set_links(edit self, _kind: Taken, slot: Slot, links: Links) {
+    @by_slot[u32(slot)] = links
+    @in_use = proof_only(@in_use.with_entry(slot, links))
+  }
+
+  fn set_next(edit self, _kind: Taken, slot: Slot, next: Slot?) {
+    @by_slot[u32(slot)].next = next
+    @in_use = proof_only(with_next(@in_use, slot, next))
+  }
+
+  fn set_previous(edit self, _kind: Taken, slot: Slot, previous: Slot?) {
+    @by_slot[u32(slot)].previous = previous
+    @in_use = proof_only(with_previous(@in_use, slot, previous))
+  }
+
+  fn forget_links(edit self, _kind: Taken, slot: Slot) {
+    @in_use = proof_only(@in_use.without(slot))
+  }
+}
 
 pub spec fn Lineup.size(self) -> Int { @spare.size }
 
 // A slot that's taken has a turn, and one that was taken later has a higher one.
-pub spec fn Lineup.turn(self, slot: Slot) -> Int? { @tickets.get(slot)?.number }
+pub spec fn Lineup.turn(self, slot: Slot) -> Int? {
+  if @queue.has(slot) { @queue.turn(slot) } else { none }
+}
 
-pub spec fn Lineup.next_turn(self) -> Int { @next_ticket.number }
+pub spec fn Lineup.next_turn(self) -> Int { @queue.next_turn() }
 
 pub fn Lineup.new(size: u32) -> Lineup {
   proved require size <= max_slots
   claim result.size() == size and result.count == 0
   claim every slot: Slot { result.turn(slot) is none }
 
-  Lineup { links: List.filled(size, Links {}), spare: List.filled_by(size, i => Slot(u32(i))) }
+  Lineup {
+    table: LinkTable { by_slot: List.filled(size, Links {}) },
+    spare: List.filled_by(size, i => Slot(u32(i))),
+  }
 }
 
 // Returns the slot that has been taken for longest.
@@ -46,7 +86,8 @@ pub fn Lineup.earliest(self) -> Slot? {
     }
   }
 
-  @first
+  proof @queue.first_is_earliest(@table.in_use)
+  @queue.first
 }
 
 pub fn Lineup.join(edit self) -> Slot {
@@ -60,11 +101,7 @@ pub fn Lineup.join(edit self) -> Slot {
 
   slot = @spare[@count]
   @count += 1
-  @links[u32(slot)] = Links { previous: @last }
-  if @last is some(last) { @links[u32(last)].next = slot } else { @first = slot }
-  @last = slot
-  @tickets = proof_only(@tickets.with_entry(slot, @next_ticket))
-  @next_ticket = proof_only(Ticket { number: @next_ticket.number + 1 })
+  @queue.push(edit @table, slot)
   slot
 }
 
@@ -76,68 +113,16 @@ pub fn Lineup.leave(edit self, slot: Slot) {
     @turn(other) == if other == slot { none } else { (old self).turn(other) }
   }
 
-  Links { previous, next } = @links[u32(slot)]
-  if previous is some(other) { @links[u32(other)].next = next } else { @first = next }
-  if next is some(other) { @links[u32(other)].previous = previous } else { @last = previous }
+  @queue.remove(edit @table, slot)
   @count -= 1
   @spare[@count] = slot
-  @tickets = proof_only(@tickets.without(slot))
 }
 
-spec fn are_free(spare: [Slot], count: Int, tickets: Tickets) -> Bool {
+spec fn are_free(spare: [Slot], count: Int, taken: Queue<Taken>) -> Bool {
   opaque
   0 <= count and every j in count..spare.size {
     u32(spare[j]) < spare.size
-      and not tickets.has(spare[j])
+      and not taken.has(spare[j])
       and every i in count..j { spare[i] != spare[j] }
   }
-}
-
-spec fn number(tickets: Tickets, slot: Slot) -> Int { tickets.get(slot)?.number else 0 }
-
-// The links join the slots in the order of their tickets, and leave none out.
-spec fn are_linked(
-  links: [Links],
-  first: Slot?,
-  last: Slot?,
-  tickets: Tickets,
-  issued: Int,
-) -> Bool {
-  opaque
-  (if first is some(slot) { tickets.has(slot) })
-    and (if last is some(slot) { tickets.has(slot) })
-    and (every slot: Slot {
-      if tickets.has(slot) {
-        links.get(u32(slot)) is some(own)
-          and first is some(front)
-          and last is some(back)
-          and number(tickets, front) <= number(tickets, slot) <= number(tickets, back) < issued
-          and if own.next is some(next) {
-            tickets.has(next)
-              and number(tickets, slot) < number(tickets, next)
-              and links.get(u32(next))?.previous == slot
-          } else {
-            slot == back
-          }
-          and if own.previous is some(previous) {
-            tickets.has(previous)
-              and number(tickets, previous) < number(tickets, slot)
-              and links.get(u32(previous))?.next == slot
-          } else {
-            slot == front
-          }
-      }
-    })
-    and every slot: Slot {
-      every later: Slot {
-        if tickets.has(slot)
-            and tickets.has(later)
-            and slot != later
-            and number(tickets, slot) <= number(tickets, later) {
-          links.get(u32(slot)) is some(own)
-            and own.next is some(next)
-            and number(tickets, next) <= number(tickets, later)
-        }
-      }
-    }
 }

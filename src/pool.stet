@@ -12,7 +12,7 @@ part proofs/pool
 
 import ./fragments { DatagramId }
 import ./ledger { Account, Partial }
-import ./queues { Kind, Links }
+import ./queues { LinkMap, LinkStore, Links, with_next, with_previous }
 import ./slots { Slot }
 
 // A page holds this many bytes, and every block is charged as one. In memory, a block takes 280.
@@ -34,6 +34,9 @@ pub type Block =
   | holes(HoleBlock)
   | partial(PartialBlock)
   | account(AccountBlock)
+
+// Says which records a queue holds, and which of their links it uses.
+pub type Kind = all_partials | partials_by_progress | own_partials | accounts_over_share
 
 pub data PartialBlock {
   partial: Partial,
@@ -70,7 +73,7 @@ pub type Pool {
   pub readonly holdings: ProofOnly<SpecMap<Owner, Holding>> = proof_only(SpecMap()),
   pub readonly partials: ProofOnly<SpecMap<BlockId, Partial>> = proof_only(SpecMap()),
   pub readonly accounts: ProofOnly<SpecMap<BlockId, Account>> = proof_only(SpecMap()),
-  pub readonly all_links: ProofOnly<SpecMap<Kind, SpecMap<BlockId, Links>>> = proof_only(SpecMap()),
+  pub readonly all_links: ProofOnly<SpecMap<Kind, LinkMap>> = proof_only(SpecMap()),
 }
   // `used` is the true count, and every other block can be allocated.
   claim @blocks.size <= max_blocks and @used + @free_stack.size == @blocks.size
@@ -84,11 +87,6 @@ pub type Pool {
 pub spec fn Pool.size(self) -> Int { @blocks.size }
 
 pub spec fn Pool.holding(self, owner: Owner) -> Holding { holding_in(@holdings, owner) }
-
-// The links of the records that are in a queue of this kind.
-pub spec fn Pool.links_of(self, kind: Kind) -> SpecMap<BlockId, Links> {
-  links_in(@all_links, kind)
-}
 
 pub spec fn Pool.has_same_records(self, before: Pool) -> Bool {
   @size() == before.size()
@@ -107,15 +105,6 @@ pub spec fn Pool.keeps_all_but(self, before: Pool, id: DatagramId) -> Bool {
   every owner: Owner {
     owner == :holes(id) or owner == :pages(id) or identical(@holding(owner), before.holding(owner))
   }
-}
-
-pub spec fn Pool.relinked_only(self, before: Pool, kind: Kind) -> Bool {
-  @has_same_records(before)
-    and @used == before.used
-    and identical(@holdings, before.holdings)
-    and every other: Kind {
-      other == kind or identical(@links_of(other), before.links_of(other))
-    }
 }
 
 pub fn Pool.new(size: u32) -> Pool {
@@ -294,46 +283,62 @@ pub fn Pool.set_account(edit self, id: BlockId, account: Account) {
   @accounts = proof_only(@accounts.with_entry(id, account))
 }
 
-pub fn Pool.links(self, kind: Kind, id: BlockId) -> Links {
-  proved require @links_of(kind).has(id)
-  claim result == @links_of(kind)[id]
+// The ledger's queues keep their links in its records' blocks.
+pub Pool is LinkStore<Kind> {
+  spec fn links_of(self, kind: Kind) -> LinkMap { links_in(@all_links, kind) }
 
-  match @blocks[u32(id)] {
+  spec fn can_join(self, kind: Kind, slot: Slot) -> Bool {
+    if kind is :accounts_over_share { @accounts.has(slot) } else { @partials.has(slot) }
+  }
+
+  spec fn relinked_only(self, before: Pool, kind: Kind) -> Bool {
+    @has_same_records(before)
+      and @used == before.used
+      and identical(@holdings, before.holdings)
+      and every other: Kind {
+        other == kind or identical(@links_of(other), before.links_of(other))
+      }
+  }
+
+  fn links(self, kind: Kind, slot: Slot) -> Links {
+    @blocks[u32(slot)].links(kind) else panic("expected a queue's record")
+  }
+
+  fn set_links(edit self, kind: Kind, slot: Slot, links: Links) {
+    spec linked = @links_of(kind).with_entry(slot, links)
+    edit own = @blocks[u32(slot)].links(kind) else panic("expected a queue's record")
+    own = links
+    @all_links = proof_only(@all_links.with_entry(kind, linked))
+  }
+
+  fn set_next(edit self, kind: Kind, slot: Slot, next: Slot?) {
+    spec linked = with_next(@links_of(kind), slot, next)
+    edit own = @blocks[u32(slot)].links(kind) else panic("expected a queue's record")
+    own.next = next
+    @all_links = proof_only(@all_links.with_entry(kind, linked))
+  }
+
+  fn set_previous(edit self, kind: Kind, slot: Slot, previous: Slot?) {
+    spec linked = with_previous(@links_of(kind), slot, previous)
+    edit own = @blocks[u32(slot)].links(kind) else panic("expected a queue's record")
+    own.previous = previous
+    @all_links = proof_only(@all_links.with_entry(kind, linked))
+  }
+
+  fn forget_links(edit self, kind: Kind, slot: Slot) {
+    @all_links = proof_only(@all_links.with_entry(kind, @links_of(kind).without(slot)))
+  }
+}
+
+// Returns none unless this is a record that such a queue can hold.
+inline fn Block.links(self, kind: Kind) -> edit Links? {
+  match edit self {
     :partial(block) if kind is :all_partials => block.in_pool
     :partial(block) if kind is :partials_by_progress => block.in_progress_order
     :partial(block) if kind is :own_partials => block.in_account
     :account(block) if kind is :accounts_over_share => block.in_over_share
-    else => panic("expected a record that this queue can hold")
+    else => none
   }
-}
-
-pub fn Pool.set_links(edit self, kind: Kind, id: BlockId, links: Links) {
-  proved require @links_of(kind).has(id) or @can_join(kind, id)
-  claim @relinked_only(old self, kind)
-  claim identical(@links_of(kind), (old self).links_of(kind).with_entry(id, links))
-
-  spec linked = @links_of(kind).with_entry(id, links)
-  match edit @blocks[u32(id)] {
-    :partial(block) if kind is :all_partials => block.in_pool = links
-    :partial(block) if kind is :partials_by_progress => block.in_progress_order = links
-    :partial(block) if kind is :own_partials => block.in_account = links
-    :account(block) if kind is :accounts_over_share => block.in_over_share = links
-    else => panic("expected a record that this queue can hold")
-  }
-
-  @all_links = proof_only(@all_links.with_entry(kind, linked))
-}
-
-pub spec fn Pool.can_join(self, kind: Kind, id: BlockId) -> Bool {
-  if kind is :accounts_over_share { @accounts.has(id) } else { @partials.has(id) }
-}
-
-// Tells proofs that a record has left its queue. It does nothing at run time.
-pub fn Pool.forget_links(edit self, kind: Kind, id: BlockId) {
-  claim @relinked_only(old self, kind)
-  claim identical(@links_of(kind), (old self).links_of(kind).without(id))
-
-  @all_links = proof_only(@all_links.with_entry(kind, @links_of(kind).without(id)))
 }
 
 pub fn Pool.page(self, id: BlockId, owner: ProofOnly<Owner>) -> [u8] {

@@ -4,4 +4,4 @@
 pub type Slot = distinct u32
 
 // A directory can multiply a hash by this many slots without overflow.
-pub const max_slots = 1 << 31
+pub const max_slots = (1 << 31) - 1

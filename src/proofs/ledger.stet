@@ -3,7 +3,6 @@ part of ledger
 
 type Partials = SpecMap<BlockId, Partial>
 type Accounts = SpecMap<BlockId, Account>
-type LinkMap = SpecMap<BlockId, Links>
 
 // `idle` is an account that may have no datagram, since it's being opened or closed.
 spec fn Ledger.is_valid_but_for(self, pool: Pool, idle: BlockId?) -> Bool {
@@ -71,7 +70,12 @@ spec fn are_indexed(
 }
 
 // The queue has every datagram, and those of this period come last.
-spec fn are_in_age_order(queue: Queue, period: Period, partials: Partials, links: LinkMap) -> Bool {
+spec fn are_in_age_order(
+  queue: Queue<Kind>,
+  period: Period,
+  partials: Partials,
+  links: LinkMap,
+) -> Bool {
   opaque
   queue.kind is :all_partials
     and queue.is_linked(links)
@@ -82,7 +86,7 @@ spec fn are_in_age_order(queue: Queue, period: Period, partials: Partials, links
       every later: BlockId {
         if partials.get(record)?.opened_in == period
             and partials.get(later) is some(partial)
-            and queue.place(record) <= queue.place(later) {
+            and queue.turn(record) <= queue.turn(later) {
           partial.opened_in == period
         }
       }
@@ -90,7 +94,12 @@ spec fn are_in_age_order(queue: Queue, period: Period, partials: Partials, links
 }
 
 // The queue by progress has every datagram if it's in use, and otherwise none.
-spec fn are_ranked(queue: Queue, is_in_use: Bool, partials: Partials, links: LinkMap) -> Bool {
+spec fn are_ranked(
+  queue: Queue<Kind>,
+  is_in_use: Bool,
+  partials: Partials,
+  links: LinkMap,
+) -> Bool {
   opaque
   queue.kind is :partials_by_progress and queue.is_linked(links) and every record: BlockId {
     queue.has(record) == (is_in_use and partials.has(record))
@@ -118,7 +127,7 @@ spec fn are_in_accounts(
   }
 }
 
-spec fn are_over(queue: Queue, share: Int, accounts: Accounts, links: LinkMap) -> Bool {
+spec fn are_over(queue: Queue<Kind>, share: Int, accounts: Accounts, links: LinkMap) -> Bool {
   opaque
   queue.kind is :accounts_over_share and queue.is_linked(links) and every key: BlockId {
     queue.has(key) == (accounts.get(key) is some(account) and account.blocks > share)

@@ -24,10 +24,7 @@ spec fn holding_in(holdings: SpecMap<Owner, Holding>, owner: Owner) -> Holding {
   holdings.get(owner) else SpecMap()
 }
 
-spec fn links_in(
-  all_links: SpecMap<Kind, SpecMap<BlockId, Links>>,
-  kind: Kind,
-) -> SpecMap<BlockId, Links> {
+spec fn links_in(all_links: SpecMap<Kind, LinkMap>, kind: Kind) -> LinkMap {
   all_links.get(kind) else SpecMap()
 }
 
@@ -76,7 +73,7 @@ spec fn shows_records(
     })
 }
 
-spec fn shows_links(blocks: [Block], all_links: SpecMap<Kind, SpecMap<BlockId, Links>>) -> Bool {
+spec fn shows_links(blocks: [Block], all_links: SpecMap<Kind, LinkMap>) -> Bool {
   opaque
   every kind: Kind {
     every id: BlockId {
