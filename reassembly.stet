@@ -12,7 +12,7 @@ import ./src/history { History }
 import ./src/holes
 import ./src/ledger { Ledger, Partial, Shortage }
 import ./src/pages { most_blocks_for }
-import ./src/pool { BlockId, Pool, block_size, max_blocks }
+import ./src/pool { BlockId, Pool, block_size, max_pool_blocks }
 import ./src/received
 
 pub const header_size = fragments.header_size

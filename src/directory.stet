@@ -5,6 +5,7 @@
 must not panic
 
 import siphash
+import ./fragments { DatagramId }
 import ./slots { Slot, max_slots }
 
 pub type Hash = distinct u32
@@ -24,20 +25,24 @@ pub type Directory {
 pub spec fn Directory.size(self) -> Int { @buckets.size }
 
 // The hash that a slot was added with, unless it isn't in the table.
-pub spec fn Directory.hash_of(self, slot: Slot) -> Hash? { @listings.get(slot)?.hash }
+pub spec fn Directory.listed_under(self, slot: Slot) -> Hash? { @listings.get(slot)?.hash }
 
 // Senders choose the keys, so the secret stops them from aiming all of those at one bucket.
 pub fn Directory.new(slot_count: u32, secret: [u8; 16]) -> Directory {
   proved require 0 < slot_count <= max_slots
-  claim result.size() == slot_count and every slot: Slot { result.hash_of(slot) is none }
+  claim result.size() == slot_count and every slot: Slot { result.listed_under(slot) is none }
 
   empty: List<Slot?> = List.filled(slot_count, none)
   Directory { secret, buckets: empty, next_in_bucket: empty }
 }
 
-pub fn Directory.hash(self, key: u64) -> Hash { keyed_hash(@secret, key) }
+pub fn hash_id(secret: [u8; 16], id: DatagramId) -> Hash {
+  keyed_hash(secret, (u64(id.sender) << 32) | u64(id.number))
+}
 
-pub fn keyed_hash(secret: [u8; 16], key: u64) -> Hash {
+pub fn hash_sender(secret: [u8; 16], sender: u32) -> Hash { keyed_hash(secret, sender) }
+
+fn keyed_hash(secret: [u8; 16], key: u64) -> Hash {
   claim never panics
   claim terminates
 
@@ -47,10 +52,10 @@ pub fn keyed_hash(secret: [u8; 16], key: u64) -> Hash {
 // This mustn't be `pub`. Its indexes would then have to be proved without the claims, for any
 // closure that an importer might pass, and `stet add` would refuse the package.
 internal fn Directory.find(self, hash: Hash, has_key: pure fn(Slot) -> Bool) -> Slot? {
-  claim if result is some(slot) { @hash_of(slot) is not none and has_key(slot) }
+  claim if result is some(slot) { @listed_under(slot) is not none and has_key(slot) }
   claim if result is none {
     every slot: Slot {
-      if @hash_of(slot) == hash { not has_key(slot) }
+      if @listed_under(slot) == hash { not has_key(slot) }
     }
   }
 
@@ -59,7 +64,7 @@ internal fn Directory.find(self, hash: Hash, has_key: pure fn(Slot) -> Bool) -> 
   while not has_key(slot) {
     invariant is_in(@listings, @buckets.size, bucket, slot)
     invariant every other: Slot {
-      if @hash_of(other) == hash and rank(@listings, other) > rank(@listings, slot) {
+      if @listed_under(other) == hash and rank(@listings, other) > rank(@listings, slot) {
         not has_key(other)
       }
     }
@@ -73,10 +78,10 @@ internal fn Directory.find(self, hash: Hash, has_key: pure fn(Slot) -> Bool) -> 
 }
 
 pub fn Directory.add(edit self, hash: Hash, slot: Slot) {
-  proved require u32(slot) < @size() and @hash_of(slot) is none
+  proved require u32(slot) < @size() and @listed_under(slot) is none
   claim @size() == (old self).size() and @secret == old @secret
   claim every other: Slot {
-    @hash_of(other) == if other == slot { some(hash) } else { (old self).hash_of(other) }
+    @listed_under(other) == if other == slot { some(hash) } else { (old self).listed_under(other) }
   }
 
   bucket = bucket_for(hash, @buckets.size)
@@ -87,10 +92,10 @@ pub fn Directory.add(edit self, hash: Hash, slot: Slot) {
 }
 
 pub fn Directory.remove(edit self, hash: Hash, slot: Slot) {
-  proved require @hash_of(slot) == hash
+  proved require @listed_under(slot) == hash
   claim @size() == (old self).size() and @secret == old @secret
   claim every other: Slot {
-    @hash_of(other) == if other == slot { none } else { (old self).hash_of(other) }
+    @listed_under(other) == if other == slot { none } else { (old self).listed_under(other) }
   }
 
   bucket = bucket_for(hash, @buckets.size)

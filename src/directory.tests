@@ -19,5 +19,6 @@ test "slots are found until they're removed, even when their hashes collide" (to
 }
 
 test "the hash depends on the secret" {
-  expect Directory.new(8, [0; 16]).hash(1) != Directory.new(8, [1; 16]).hash(1)
+  (one, other) = (Directory.new(8, [0; 16]), Directory.new(8, [1; 16]))
+  expect hash_sender(one.secret, 1) != hash_sender(other.secret, 1)
 }

@@ -2,11 +2,11 @@
 
 must not panic
 
-import ./directory { Directory, Hash }
+import ./directory { Directory, Hash, hash_id }
 import ./fates { Fate, Reason }
 import ./fragments { DatagramId }
-import ./ledger { Period, hash_of }
 import ./lineup { Lineup }
+import ./periods { Period }
 import ./slots { Slot }
 
 // How many ids to remember.
@@ -125,7 +125,7 @@ pub fn History.add(edit self, id: DatagramId, fate: Fate) {
   }
 
   spec turn = @lineup.next_turn()
-  hash = hash_of(@directory.secret, id)
+  hash = hash_id(@directory.secret, id)
   slot = @lineup.join()
   @entries[u32(slot)] = Entry { id, hash, fate, finished_in: @period }
   @directory.add(hash, slot)
@@ -175,7 +175,7 @@ pub fn History.begin_period(edit self) {
 fn History.find(self, id: DatagramId) -> Slot? {
   claim result == @memory(id)?.slot
 
-  hash = hash_of(@directory.secret, id)
+  hash = hash_id(@directory.secret, id)
   @directory.find(hash, slot => @entries.get(u32(slot))?.id == id)
 }
 
@@ -217,15 +217,15 @@ spec fn are_listed(
     if memories.get(id) is some(memory) {
       entries.get(u32(memory.slot)) is some(entry)
         and entry.id == id
-        and entry.hash == hash_of(directory.secret, id)
+        and entry.hash == hash_id(directory.secret, id)
         and entry.fate == memory.fate
         and entry.finished_in == memory.finished_in
         and lineup.turn(memory.slot) == memory.turn
-        and directory.hash_of(memory.slot) == entry.hash
+        and directory.listed_under(memory.slot) == entry.hash
     }
   })
     and every slot: Slot {
-      if lineup.turn(slot) is not none or directory.hash_of(slot) is not none {
+      if lineup.turn(slot) is not none or directory.listed_under(slot) is not none {
         entries.get(u32(slot)) is some(entry) and memories.get(entry.id)?.slot == slot
       }
     }

@@ -11,7 +11,7 @@ part proofs/holes
 
 import ./fragments { Offset, max_datagram_size }
 import ./pool { BlockId, Holding, HoleBlock, HoleId, HoleNode, Owner, Pool }
-import ./pool { block_of, hole_id, hole_in, holes_per_block, max_blocks, older_in }
+import ./pool { block_of, hole_id, hole_in, holes_per_block, max_pool_blocks, older_in }
 
 // The bytes in start..end haven't arrived.
 pub data Hole { start: Offset, end: Offset }

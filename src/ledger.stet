@@ -6,13 +6,11 @@ must not panic
 part victims, proofs/ledger, proofs/victims
 
 import ./assembly { Assembly }
-import ./directory { Directory, Hash, keyed_hash }
+import ./directory { Directory, Hash, hash_id, hash_sender }
 import ./fragments { DatagramId }
-import ./pool { BlockId, Kind, Pool, max_blocks }
+import ./periods { Period }
+import ./pool { BlockId, Kind, Pool, max_pool_blocks }
 import ./queues { LinkMap, Queue }
-
-// The time between two sweeps. No record outlives a second sweep, so these can wrap around.
-pub type Period = u32
 
 // A partial datagram. `blocks` counts this record too. One with no assembly is a tombstone, which
 // remembers that the datagram was discarded.
@@ -50,8 +48,9 @@ pub type Ledger {
   senders: ProofOnly<SpecMap<u32, BlockId>> = proof_only(SpecMap()),
 }
 
-// No charge comes near this, so no sum overflows.
-const most_blocks = 1 << 40
+// No charge comes near this many blocks, so no sum overflows. A charge can be more than the pool
+// has, until room is made.
+const max_charge = 1 << 40
 
 pub spec fn Ledger.is_valid(self, pool: Pool) -> Bool { @is_valid_but_for(pool, none) }
 
@@ -99,20 +98,20 @@ pub spec fn Ledger.changed_only(
 }
 
 pub fn Ledger.new(
-  pool_size: u32,
+  block_count: u32,
   share: Size,
   stalled_first: Bool,
   secret: [u8; 16],
   pool: ProofOnly<Pool>,
 ) -> Ledger {
-  proved require 0 < pool_size <= max_blocks and pool.size() == pool_size
+  proved require 0 < block_count <= max_pool_blocks and pool.size() == block_count
   proved require pool.partials.is_empty() and pool.accounts.is_empty()
   proved require every kind: Kind { pool.links_of(kind).is_empty() }
   claim result.is_valid(pool) and result.share == share and result.blocks == 0
   claim every id: DatagramId { result.entry(pool, id) is none }
 
   proof nothing_charged(pool.partials, none)
-  Ledger { share, stalled_first, directory: Directory.new(pool_size, secret) }
+  Ledger { share, stalled_first, directory: Directory.new(block_count, secret) }
 }
 
 pub fn Ledger.find(self, pool: Pool, id: DatagramId) -> BlockId? {
@@ -120,7 +119,7 @@ pub fn Ledger.find(self, pool: Pool, id: DatagramId) -> BlockId? {
   claim never allocates
   claim result == @records.get(id) and (result is none or @entry(pool, id)?.id == id)
 
-  @directory.find(@hash(id), block => pool.is_partial_of(block, id))
+  @directory.find(hash_id(@directory.secret, id), block => pool.is_partial_of(block, id))
 }
 
 // Returns how many blocks count toward a sender's share.
@@ -137,7 +136,10 @@ fn Ledger.find_account(self, pool: Pool, sender: u32) -> BlockId? {
   claim result == @senders.get(sender)
     and (result is none or pool.accounts.get(result else never)?.sender == sender)
 
-  @directory.find(@directory.hash(sender), block => pool.is_account_of(block, sender))
+  @directory.find(
+    hash_sender(@directory.secret, sender),
+    block => pool.is_account_of(block, sender),
+  )
 }
 
 // Starts a partial datagram, charges it for its record and its first block of holes, and returns
@@ -146,7 +148,7 @@ pub fn Ledger.open(edit self, edit pool: Pool, id: DatagramId) -> BlockId {
   proved require @is_valid(pool)
     and not @records.has(id)
     and pool.used + 3 <= pool.size()
-    and @blocks <= max_blocks
+    and @blocks <= max_pool_blocks
   claim never allocates
   claim @changed_only(pool, old self, old pool, id) and pool.keeps_all_but(old pool, id)
   claim @records.get(id) == result and pool.used - old pool.used == @blocks - old @blocks
@@ -162,7 +164,14 @@ pub fn Ledger.open(edit self, edit pool: Pool, id: DatagramId) -> BlockId {
   proof @has_balance(pool, id.sender)
   account = @find_account(pool, id.sender) else @open_account(edit pool, id.sender)
   assembly = Assembly.new(edit pool, proof_only(id))
-  @add(edit pool, Partial { id, hash: @hash(id), account, assembly, opened_in: @period, blocks: 2 })
+  @add(edit pool, Partial {
+    id,
+    hash: hash_id(@directory.secret, id),
+    account,
+    assembly,
+    opened_in: @period,
+    blocks: 2,
+  })
 }
 
 // Frees a partial datagram and its record.
@@ -206,7 +215,7 @@ pub fn Ledger.update(
   spec was = (old pool).partials[record]
 
   proved require @is_valid(pool) and pool.partials.has(record)
-  proved require was.blocks + blocks >= 1 and @blocks + blocks <= most_blocks
+  proved require was.blocks + blocks >= 1 and @blocks + blocks <= max_charge
   claim @changed_only(pool, old self, old pool, was.id) and @blocks == old @blocks + blocks
   claim pool.used == old pool.used and identical(pool.holdings, old pool.holdings)
   claim @records.get(was.id) == record
@@ -290,17 +299,12 @@ pub fn Ledger.begin_period(edit self, pool: ProofOnly<Pool>) {
   @period +%= 1
 }
 
-fn Ledger.hash(self, id: DatagramId) -> Hash { hash_of(@directory.secret, id) }
-
-pub fn hash_of(secret: [u8; 16], id: DatagramId) -> Hash {
-  keyed_hash(secret, (u64(id.sender) << 32) | u64(id.number))
-}
-
 fn Ledger.add(edit self, edit pool: Pool, partial: Partial) -> BlockId {
   proved require @is_valid_but_for(pool, partial.account) and pool.used < pool.size()
   proved require not @records.has(partial.id) and @senders.get(partial.id.sender) == partial.account
-  proved require partial.hash == @hash(partial.id) and partial.opened_in == @period
-  proved require partial.blocks >= 1 and @blocks + partial.blocks <= most_blocks
+  proved require partial.hash == hash_id(@directory.secret, partial.id)
+    and partial.opened_in == @period
+  proved require partial.blocks >= 1 and @blocks + partial.blocks <= max_charge
   claim @changed_only(pool, old self, old pool, partial.id)
     and @blocks == old @blocks + partial.blocks
   claim pool.used == old pool.used + 1 and identical(pool.holdings, old pool.holdings)
@@ -379,13 +383,13 @@ fn Ledger.open_account(edit self, edit pool: Pool, sender: u32) -> BlockId {
   proved require @is_valid(pool)
     and not @senders.has(sender)
     and pool.used < pool.size()
-    and @blocks < most_blocks
+    and @blocks < max_charge
   claim @is_valid_but_for(pool, result) and @senders.get(sender) == result
   claim @keeps_datagrams(pool, old self, old pool) and pool.used == old pool.used + 1
   claim @charged_only(pool, old self, old pool, sender, 1)
 
   proof nothing_charged(pool.partials, sender)
-  hash = @directory.hash(sender)
+  hash = hash_sender(@directory.secret, sender)
   account = pool.add_account(Account { sender, hash })
   @senders = proof_only(@senders.with_entry(sender, account))
   @directory.add(hash, account)
@@ -417,7 +421,7 @@ fn Ledger.charge_account(edit self, edit pool: Pool, account: BlockId, blocks: I
   spec was = (old pool).accounts[account]
 
   proved require pool.accounts.has(account) and @knows_who_is_over(pool)
-  proved require 0 <= was.blocks + blocks <= most_blocks and 0 <= @blocks + blocks <= most_blocks
+  proved require 0 <= was.blocks + blocks <= max_charge and 0 <= @blocks + blocks <= max_charge
   claim @knows_who_is_over(pool)
   claim identical(self, Ledger {
     ..old self,

@@ -22,8 +22,8 @@ pub const index_bits = 5
 pub const index_size = 1 << index_bits
 pub const holes_per_block = 13
 
-// This keeps a HoleId within 32 bits.
-pub const max_blocks = 0xffff_ffff / holes_per_block
+// The most blocks that a pool can have, which keeps a HoleId within 32 bits.
+pub const max_pool_blocks = 0xffff_ffff / holes_per_block
 
 pub type BlockId = Slot
 
@@ -76,7 +76,7 @@ pub type Pool {
   pub readonly all_links: ProofOnly<SpecMap<Kind, LinkMap>> = proof_only(SpecMap()),
 }
   // `used` is the true count, and every other block can be allocated.
-  claim @blocks.size <= max_blocks and @used + @free_stack.size == @blocks.size
+  claim @blocks.size <= max_pool_blocks and @used + @free_stack.size == @blocks.size
   claim counts_used(@blocks, @used)
   claim is_free_list(@blocks, @first_free, @free_stack)
   // The maps say what's really in the blocks.
@@ -108,7 +108,7 @@ pub spec fn Pool.keeps_all_but(self, before: Pool, id: DatagramId) -> Bool {
 }
 
 pub fn Pool.new(size: u32) -> Pool {
-  proved require size <= max_blocks
+  proved require size <= max_pool_blocks
   claim result.size() == size and result.used == 0
   claim result.partials.is_empty() and result.accounts.is_empty()
   claim every kind: Kind { result.links_of(kind).is_empty() }
@@ -127,7 +127,7 @@ pub fn Pool.new(size: u32) -> Pool {
 pub inline fn Pool.allocate(edit self, block: Block, owner: ProofOnly<Owner>) -> BlockId {
   proved require @used < @size() and is_storage(block)
   claim @used == old @used + 1 and @changed_only(old self, owner)
-  claim u32(result) < max_blocks and not (old self).holding(owner).has(result)
+  claim u32(result) < max_pool_blocks and not (old self).holding(owner).has(result)
   claim identical(@holding(owner), (old self).holding(owner).with_entry(result, block))
 
   id = @place(block)
@@ -425,7 +425,7 @@ pub fn Pool.set_hole(edit self, id: HoleId, node: HoleNode, owner: ProofOnly<Own
 }
 
 pub fn hole_id(block: BlockId, slot: u8) -> HoleId {
-  proved require u32(block) < max_blocks and slot < holes_per_block
+  proved require u32(block) < max_pool_blocks and slot < holes_per_block
   claim u32(result) == u32(block) * holes_per_block + slot
 
   HoleId(u32(block) * holes_per_block + slot)

@@ -211,7 +211,7 @@ spec fn are_slots_stored(
     })
     and newest == blocks.last()
     and untouched <= holes_per_block
-    and (if newest is some(block) { u32(block) < max_blocks } else { untouched == 0 })
+    and (if newest is some(block) { u32(block) < max_pool_blocks } else { untouched == 0 })
     and (every i in 0..blocks.size { older_in(holding, blocks[i]) == some(blocks.get(i - 1)) })
     and (every j in 0..blocks.size {
       every i in 0..j { blocks[i] != blocks[j] }

@@ -30,7 +30,7 @@ spec fn Ledger.knows_who_is_over(self, pool: Pool) -> Bool {
 }
 
 spec fn Ledger.is_balanced(self, pool: Pool) -> Bool {
-  @blocks <= most_blocks and add_up(@blocks, pool.partials, pool.accounts)
+  @blocks <= max_charge and add_up(@blocks, pool.partials, pool.accounts)
 }
 
 // Each datagram and each sender has one record, and the hash table has just those.
@@ -46,16 +46,16 @@ spec fn are_indexed(
     if partials.get(record) is some(partial) {
       records.get(partial.id) == record
         and senders.get(partial.id.sender) == partial.account
-        and partial.hash == hash_of(directory.secret, partial.id)
-        and directory.hash_of(record) == partial.hash
+        and partial.hash == hash_id(directory.secret, partial.id)
+        and directory.listed_under(record) == partial.hash
         and not accounts.has(record)
     }
   })
     and (every record: BlockId {
       if accounts.get(record) is some(account) {
         senders.get(account.sender) == record
-          and account.hash == keyed_hash(directory.secret, account.sender)
-          and directory.hash_of(record) == account.hash
+          and account.hash == hash_sender(directory.secret, account.sender)
+          and directory.listed_under(record) == account.hash
       }
     })
     and (every id: DatagramId {
@@ -65,7 +65,7 @@ spec fn are_indexed(
       if senders.get(sender) is some(record) { accounts.get(record)?.sender == sender }
     })
     and every block: BlockId {
-      directory.hash_of(block) is none or partials.has(block) or accounts.has(block)
+      directory.listed_under(block) is none or partials.has(block) or accounts.has(block)
     }
 }
 

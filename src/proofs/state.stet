@@ -24,7 +24,7 @@ spec fn State.is_sound(self) -> Bool {
 // Each datagram is charged for the blocks that it has, and they hold what it has received.
 spec fn State.is_sound_but_for(self, unsettled: DatagramId?) -> Bool {
   @pool.size() == @capacity + spare_blocks
-    and @pool.size() <= max_blocks
+    and @pool.size() <= max_pool_blocks
     and @ledger.is_valid(@pool)
     and @remembers_only_the_finished()
     and every id: DatagramId {
