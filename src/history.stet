@@ -195,14 +195,14 @@ inline fn History.remove(edit self, slot: Slot) {
 pub proof fn History.still_follows(
   self,
   was: History,
-  start: History,
+  original: History,
   reports: SpecMap<DatagramId, Reason>,
   id: DatagramId,
   reason: Reason,
 ) {
-  require was.follows(start, reports) and not reports.has(id) and start.memory(id) is none
+  require was.follows(original, reports) and not reports.has(id) and original.memory(id) is none
   require @has_added_only(was, id, :abandoned(reason))
-  claim @follows(start, reports.with_entry(id, reason))
+  claim @follows(original, reports.with_entry(id, reason))
 }
 
 // Each remembered id has one slot, and the lineup and the hash table have just those.

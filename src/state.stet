@@ -1,5 +1,8 @@
 // The steps of receiving a fragment and of sweeping. Between two of them, one datagram may be out
 // of step with the pool, so they can't be methods of Reassembler, whose claims always hold.
+//
+// For proofs, `start` is the state when the call began, and `history_before` is the history before
+// the call's first report.
 part of reassembly
 
 // A fragment is checked before anything is abandoned for it. That can take a block each for its
@@ -16,13 +19,13 @@ internal type State {
   reports: ProofOnly<SpecMap<DatagramId, Reason>> = proof_only(SpecMap()),
 }
 
-// A `whole` datagram came in one fragment, and has no record.
-internal type Progress = incomplete | discarded | duplicate | whole | complete(BlockId)
+// What taking in a fragment came to. A `whole` datagram came in one fragment, and has no record.
+internal type Intake = incomplete | discarded | duplicate | whole | complete(BlockId)
 
 internal spec fn State.is_ready(self) -> Bool { @is_sound() and @reports.is_empty() }
 
 // All of receiving but the delivery, which is the only part that needs the heap.
-internal inline fn State.take_in(edit self, fragment: Fragment, report: fn(Abandoned)) -> Progress {
+internal inline fn State.take_in(edit self, fragment: Fragment, report: fn(Abandoned)) -> Intake {
   proved require @is_ready()
 
   match @history.fate(fragment.id) {
@@ -110,7 +113,7 @@ fn State.hold(
   fragment: Fragment,
   report: fn(Abandoned),
   start: ProofOnly<State>,
-) -> Progress {
+) -> Intake {
   spec id = (old @pool).partials[record].id
 
   proved require @is_working_on(record, start) and @is_charged_exactly(record)
@@ -238,7 +241,7 @@ fn State.discard(
   reason: Reason,
   report: fn(Abandoned),
   start: ProofOnly<State>,
-) -> Progress {
+) -> Intake {
   spec id = (old @pool).partials[record].id
 
   proved require @is_working_on(record, start)
@@ -275,7 +278,7 @@ fn State.close(edit self, record: BlockId, start: ProofOnly<State>) {
   claim @history.has_added_only(start.history, id, :delivered)
   claim @pinned == if start.pinned == id { none } else { start.pinned }
 
-  @finish(@pool.partial(record).id, :delivered)
+  @note_fate(@pool.partial(record).id, :delivered)
   @ledger.close(edit @pool, record)
 }
 
@@ -303,9 +306,9 @@ fn State.time_out(edit self, report: fn(Abandoned)) {
   claim every id: DatagramId { @history.memory(id) is none or @history.is_stale(id) }
 
   @history.forget_stale()
-  start: ProofOnly<History> = proof_only(@history)
+  history_before: ProofOnly<History> = proof_only(@history)
   while @ledger.first_stale(@pool) is some(record) {
-    invariant @is_sound() and @has_same_settings(old self) and @remembers_reports(start)
+    invariant @is_sound() and @has_same_settings(old self) and @remembers_reports(history_before)
     invariant @pin_follows(old self)
     invariant every id: DatagramId {
       @keeps(old self, id) or ((old self).is_stale(id) and @loses(old self, id, :timed_out))
@@ -314,7 +317,7 @@ fn State.time_out(edit self, report: fn(Abandoned)) {
     decreases @ledger.blocks
 
     proof @ledger.covers(@pool, record)
-    @abandon(record, :timed_out, report, proof_only(@pool.partials[record].id), start)
+    @abandon(record, :timed_out, report, proof_only(@pool.partials[record].id), history_before)
   }
 
   @ledger.begin_period(proof_only(@pool))
@@ -322,21 +325,21 @@ fn State.time_out(edit self, report: fn(Abandoned)) {
 }
 
 // Every datagram that's lost for room or for its age goes through here. `growing` is the one that
-// may be out of step with the pool, and `start` is the history before this call's first report.
+// may be out of step with the pool.
 fn State.abandon(
   edit self,
   record: BlockId,
   reason: Reason,
   report: fn(Abandoned),
   growing: ProofOnly<DatagramId>,
-  start: ProofOnly<History>,
+  history_before: ProofOnly<History>,
 ) {
   spec was = old self
   spec lost = was.pool.partials[record]
 
   proved require @is_sound_but_for(growing) and @can_free(record) and not @reports.has(lost.id)
-  proved require @remembers_reports(start)
-    and (lost.assembly is none or start.memory(lost.id) is none)
+  proved require @remembers_reports(history_before)
+    and (lost.assembly is none or history_before.memory(lost.id) is none)
 
   // The reason is true at the moment of each loss. So nobody within their share loses a datagram
   // for room while anyone is over theirs, unless it could never have fit.
@@ -357,7 +360,7 @@ fn State.abandon(
     == if was.pinned == lost.id and lost.assembly is not none { none } else { was.pinned }
   claim @is_sound_but_for(if lost.id == growing { none } else { some(growing) })
     and @lost_only(was, lost.id, reason)
-  claim @remembers_reports(start)
+  claim @remembers_reports(history_before)
   claim @ledger.blocks == was.ledger.blocks_without(was.pool, lost)
   claim @pool.used - @ledger.blocks
     == was.pool.used - was.ledger.blocks + lost.blocks - lost.blocks_held()
@@ -367,7 +370,7 @@ fn State.abandon(
   @ledger.close(edit @pool, record)
 
   // A tombstone's datagram was reported when it was discarded.
-  if partial.assembly is not none { @tell(partial.id, reason, report, start) }
+  if partial.assembly is not none { @tell(partial.id, reason, report, history_before) }
 }
 
 // Every report goes through here, so ids are remembered in the order of their reports. No call
@@ -377,10 +380,13 @@ inline fn State.tell(
   id: DatagramId,
   reason: Reason,
   report: fn(Abandoned),
-  start: ProofOnly<History>,
+  history_before: ProofOnly<History>,
 ) {
-  proved require not @reports.has(id) and @remembers_reports(start) and start.memory(id) is none
-  claim @remembers_reports(start) and @history.has_added_only(old @history, id, :abandoned(reason))
+  proved require not @reports.has(id)
+    and @remembers_reports(history_before)
+    and history_before.memory(id) is none
+  claim @remembers_reports(history_before)
+    and @history.has_added_only(old @history, id, :abandoned(reason))
   claim identical(self, State {
     ..old self,
     history: @history,
@@ -388,14 +394,14 @@ inline fn State.tell(
     reports: (old @reports).with_entry(id, reason),
   })
 
-  @finish(id, :abandoned(reason))
-  proof @history.still_follows(old @history, start, @reports, id, reason)
+  @note_fate(id, :abandoned(reason))
+  proof @history.still_follows(old @history, history_before, @reports, id, reason)
   report(Abandoned { id, reason })
   @reports = proof_only(@reports.with_entry(id, reason))
 }
 
 // Remembers how a partial datagram finished, and ends its pin if it has it.
-inline fn State.finish(edit self, id: DatagramId, fate: Fate) {
+inline fn State.note_fate(edit self, id: DatagramId, fate: Fate) {
   @history.add(id, fate)
   if @pinned == id { @pinned = none }
 }

@@ -47,7 +47,9 @@ spec fn State.remembers_only_the_finished(self) -> Bool {
   }
 }
 
-spec fn State.remembers_reports(self, start: History) -> Bool { @history.follows(start, @reports) }
+spec fn State.remembers_reports(self, history_before: History) -> Bool {
+  @history.follows(history_before, @reports)
+}
 
 // The pin is as it was when the call began, unless its datagram has been reported.
 spec fn State.pin_follows(self, start: State) -> Bool {
