@@ -1,9 +1,12 @@
 // Laws about several calls, or about calls with a callback that does nothing. This file is only
-// here for its proofs, and users can't import it.
+// here for its proofs, and users can't import it. As in reassembly.stet, "Rule:" names the rule of
+// README.md that a law is for.
 import ./reassembly { DatagramId, Outcome, Reassembler, Received, State }
 import ./src/fragments { Fragment, Invalid, Mtu }
 
 // Decoding a packet gives back the fragment that was encoded.
+//
+// Rule: Splitting
 pub fn survives_a_link(fragment: Fragment) -> Bool fails Invalid {
   claim succeeds and result
 
@@ -12,6 +15,8 @@ pub fn survives_a_link(fragment: Fragment) -> Bool fails Invalid {
 }
 
 // A packet that has lost any of its tail never passes for a shorter one.
+//
+// Rule: Splitting
 pub fn refuses_a_cut_packet(fragment: Fragment, kept: Size) -> Bool {
   require kept < fragment.packet_size()
   claim result
@@ -23,6 +28,8 @@ pub fn refuses_a_cut_packet(fragment: Fragment, kept: Size) -> Bool {
 
 // Each piece fits the link, and says truly where in which datagram its bytes belong. Only the piece
 // that ends a last fragment is marked as last.
+//
+// Rule: Splitting
 pub fn pieces_are_sound(fragment: Fragment, mtu: Mtu) -> Bool {
   claim result
 
@@ -42,6 +49,8 @@ pub fn pieces_are_sound(fragment: Fragment, mtu: Mtu) -> Bool {
 }
 
 // The pieces' payloads, end to end, are the fragment's.
+//
+// Rule: Splitting
 pub fn rejoined(fragment: Fragment, mtu: Mtu) -> List<u8> {
   claim result == fragment.payload
   claim terminates
@@ -58,6 +67,8 @@ pub fn rejoined(fragment: Fragment, mtu: Mtu) -> List<u8> {
 }
 
 // A split never loses the mark of a datagram's end, even from a fragment with no bytes.
+//
+// Rule: Splitting
 pub fn marks_an_end(fragment: Fragment, mtu: Mtu) -> Bool {
   claim result == fragment.is_last
 
@@ -71,6 +82,8 @@ pub fn marks_an_end(fragment: Fragment, mtu: Mtu) -> Bool {
 }
 
 // A piece is only followed by another if it fills the link and bytes remain. So no split has fewer.
+//
+// Rule: Splitting
 pub fn pieces_are_fewest(fragment: Fragment, mtu: Mtu) -> Bool {
   claim result
 
@@ -92,6 +105,8 @@ spec fn is_tail(tail: Fragment, whole: Fragment) -> Bool {
 // No packet can crash or hang a receiver, whatever it has had before. These use a callback that
 // does nothing, since a caller's own is free to panic or allocate. The only recursion frees a tree
 // of pages, and src/pages.stet proves that it's at most six calls deep.
+//
+// Rule: No crash
 pub fn takes_any_packet(edit receiver: Reassembler, packet: [u8]) -> Outcome fails Invalid {
   claim never panics except ["deep recursion"]
   claim terminates
@@ -99,6 +114,7 @@ pub fn takes_any_packet(edit receiver: Reassembler, packet: [u8]) -> Outcome fai
   receiver.receive(Fragment.decode(packet), _ => {})
 }
 
+// Rule: No crash
 pub fn takes_any_fragment(edit receiver: Reassembler, fragment: Fragment) -> Outcome {
   claim never panics except ["deep recursion"]
   claim terminates
@@ -107,6 +123,8 @@ pub fn takes_any_fragment(edit receiver: Reassembler, fragment: Fragment) -> Out
 }
 
 // Receiving uses the heap only for a datagram that it delivers.
+//
+// Rule: No heap
 pub fn takes_in_without_the_heap(edit state: State, fragment: Fragment) {
   proved require state.is_ready()
   claim never allocates
@@ -114,6 +132,8 @@ pub fn takes_in_without_the_heap(edit state: State, fragment: Fragment) {
   _ = state.take_in(fragment, _ => {})
 }
 
+// Rule: No crash
+// Rule: No heap
 pub fn sweeps_safely(edit receiver: Reassembler) {
   claim never panics except ["deep recursion"]
   claim terminates
@@ -125,6 +145,8 @@ pub fn sweeps_safely(edit receiver: Reassembler) {
 // If the fragments with one id are all true parts of a datagram, nothing else is ever delivered
 // under that id, and it's never discarded for a disagreement. They may be split, shuffled or
 // repeated in any way, among any other traffic and any sweeps.
+//
+// Rule: Delivery
 pub fn only_the_original(
   edit receiver: Reassembler,
   id: DatagramId,
@@ -159,6 +181,8 @@ pub fn only_the_original(
 
 // Once a fragment is held, another that has a different byte at any of its offsets discards the
 // datagram, and so no third can finish it.
+//
+// Rule: Disagreement
 pub fn disagreement_discards(
   edit receiver: Reassembler,
   first: Fragment,
@@ -177,6 +201,8 @@ pub fn disagreement_discards(
 
 // A receiver that remembers even one id doesn't deliver a datagram again for its next fragment,
 // whatever that says.
+//
+// Rule: Remembering
 pub fn delivers_once(edit receiver: Reassembler, first: Fragment, second: Fragment) -> Bool {
   claim if (old receiver).id_limit() > 0 and first.id == second.id { result }
 
@@ -185,6 +211,8 @@ pub fn delivers_once(edit receiver: Reassembler, first: Fragment, second: Fragme
 }
 
 // No flood from other senders can take a pinned datagram whose sender is within its share.
+//
+// Rule: Pinned datagrams
 pub fn pin_outlasts_a_flood(edit receiver: Reassembler, id: DatagramId, flood: [Fragment]) -> Bool {
   spec was = old receiver
   spec is_fair = not was.is_over_share(id.sender)
@@ -208,6 +236,8 @@ pub fn pin_outlasts_a_flood(edit receiver: Reassembler, id: DatagramId, flood: [
 
 // No number is blocked for good. Two sweeps empty the pool, and a third forgets what they timed
 // out.
+//
+// Rule: Forgetting
 pub fn is_delivered_after_three_sweeps(edit receiver: Reassembler, whole: Fragment) -> Bool {
   claim if whole.offset == 0 and whole.is_last { result }
 
@@ -218,6 +248,8 @@ pub fn is_delivered_after_three_sweeps(edit receiver: Reassembler, whole: Fragme
 }
 
 // Two sweeps give the whole pool back, whatever was in it.
+//
+// Rule: The pool
 pub fn used_after_two_sweeps(edit receiver: Reassembler) -> Size {
   claim result == 0
 

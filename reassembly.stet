@@ -1,5 +1,7 @@
 // Splits large datagrams for narrow links, and rebuilds them from shuffled fragments inside one
 // fixed memory pool.
+//
+// A comment that begins with "Rule:" heads the claims for that rule of README.md's "What's proved".
 
 pub module
 
@@ -50,6 +52,8 @@ pub Abandoned is Shown {
 pub type Reassembler { state: State }
   claim @state.is_sound()
 
+  // Rule: Pinning
+  //
   // A pin never outlives its datagram.
   claim if @state.pinned is some(id) { status_of(@state.entry(id)) is :partial(_) }
 
@@ -57,6 +61,8 @@ pub type Reassembler { state: State }
   claim every pub method except [pin] {
     @state.pinned is none or @state.pinned == old @state.pinned
   }
+
+  // The settings never change.
   claim every pub method {
     @pool_size() == (old self).pool_size()
       and @share() == (old self).share()
@@ -68,7 +74,7 @@ pub type Reassembler { state: State }
 // as `Random.bytes(16)`.
 //
 // `remember` is how many finished datagrams' ids to keep, so that their late fragments are turned
-// away. Each takes up to 64 bytes outside the pool. With `stalled_first`, the datagram that has
+// away. Each takes 44 bytes outside the pool. With `stalled_first`, the datagram that has
 // gone longest without progress is abandoned for room, in place of the oldest.
 pub fn Reassembler.new(
   pool_size: PoolSize,
@@ -78,7 +84,11 @@ pub fn Reassembler.new(
   stalled_first: Bool = false,
 ) -> Reassembler {
   require secret.size == 16
+
+  // Rule: No crash
   claim never panics
+
+  // It starts empty, with these settings.
   claim result.pool_size() == pool_size - pool_size % 256 and result.share() == share - share % 256
   claim every id: DatagramId { result.status(id) is :unknown }
   claim result.id_limit() == remember and every id: DatagramId { result.remembered(id) is none }
@@ -102,6 +112,8 @@ pub fn Reassembler.receive(edit self, fragment: Fragment, report: fn(Abandoned))
   spec is_refused = was.status(id) is :discarded or was.remembered(id) is not none
   spec disagrees = earlier.disputes_length(fragment) or earlier.disputes_bytes(fragment)
 
+  // Rule: Delivery
+  //
   // A datagram is delivered exactly when every byte is present, and it's those bytes.
   claim (result is :delivered(_))
     == (not is_refused and not disagrees and earlier.plus(fragment).is_whole())
@@ -109,15 +121,108 @@ pub fn Reassembler.receive(edit self, fragment: Fragment, report: fn(Abandoned))
     earlier.plus(fragment).spells(datagram) and @status(id) is :unknown
   }
 
+  // Until then, it keeps all that has arrived.
   claim if result is :incomplete {
     identical(@status(id), :partial(earlier.plus(fragment))) and @is_stale(id) == was.is_stale(id)
   }
 
+  // Rule: Disagreement
+  //
   // A disagreement discards the whole datagram, and its later fragments are refused.
   claim if disagrees or was.status(id) is :discarded {
     result is :discarded and @status(id) is :discarded and @is_stale(id) == was.is_stale(id)
   }
 
+  // Rule: Shares
+  //
+  // No other sender is charged for the fragment.
+  claim every sender: u32 {
+    sender == id.sender or @bytes_of(sender) <= was.bytes_of(sender)
+  }
+
+  // Another sender that's within its share loses nothing while anyone is left over theirs.
+  claim every other: DatagramId {
+    if other.sender != id.sender
+        and not was.is_over_share(other.sender)
+        and not @keeps(was, other) {
+      @loses_with_nobody_over(was, other)
+    }
+  }
+
+  // Nor does this fragment's sender, if it's surely still within its share with the fragment.
+  claim if was.bytes_of(id.sender) + most_bytes_for(fragment) <= @share() {
+    @reported(id) != :over_share and every other: DatagramId {
+      if other != id and other.sender == id.sender and not @keeps(was, other) {
+        @loses_with_nobody_over(was, other)
+      }
+    }
+  }
+
+  // Rule: Refusals
+  //
+  // A fragment that isn't kept costs no other datagram of its sender, or of one within its share.
+  claim if result is :discarded {
+    every other: DatagramId {
+      if other != id and (other.sender == id.sender or not was.is_over_share(other.sender)) {
+        @keeps(was, other)
+      }
+    }
+  }
+
+  // A full pool only refuses a fragment for the sake of a pinned datagram, which stays.
+  claim if @reported(id) == :pool_full { @pinned() is not none and @is_nobody_over_share() }
+
+  // Rule: Pinning
+  //
+  // The pin ends exactly when its datagram is delivered or reported.
+  claim if was.pinned() is some(pinned) {
+    (@pinned() is none)
+      == (@reported(pinned) is not none or (pinned == id and result is :delivered(_)))
+  }
+
+  // Rule: Pinned datagrams
+  //
+  // A full pool never takes the pinned datagram. Another datagram only pushes it out if that's from
+  // another sender, its own was over its share, and nobody is left over theirs.
+  claim if was.pinned() is some(pinned) {
+    @reported(pinned) != :pool_full
+      and if pinned != id and not @keeps(was, pinned) {
+        pinned.sender != id.sender and was.is_over_share(pinned.sender) and @is_nobody_over_share()
+      }
+  }
+
+  // Rule: Losses
+  //
+  // The fragment's own datagram is reported when it's lost, with the true reason.
+  claim if is_refused or result is not :discarded {
+    @reported(id) is none
+  } else if earlier.disputes_length(fragment) {
+    @reported(id) == :conflicting_lengths
+  } else if earlier.disputes_bytes(fragment) {
+    @reported(id) == :conflicting_bytes
+  } else {
+    @reported(id) is some(:over_share | :pool_full | :too_large) and @status(id) is :unknown
+  }
+
+  // Any other datagram is left as it was, or else lost whole for lack of room, with a report.
+  claim every other: DatagramId {
+    other == id
+      or @keeps(was, other)
+      or @loses(was, other, :over_share)
+      or @loses(was, other, :pool_full)
+  }
+
+  // Nothing is lost for room while there's room.
+  claim if was.has_room_for(fragment) or result is :delivered(_) or disagrees or is_refused {
+    @reported(id) is not some(:over_share | :pool_full | :too_large)
+      and every other: DatagramId { other == id or @keeps(was, other) }
+  }
+
+  // Only a delivery gets around `abandon`, whose callers prove that each reason is true.
+  claim never uses Ledger.close except [State.abandon, State.close]
+
+  // Rule: Remembering
+  //
   // A fragment with a remembered id is turned away, and changes nothing.
   claim (result is :duplicate) == (was.remembered(id) is some(:delivered))
   claim if was.remembered(id) is not none {
@@ -138,90 +243,12 @@ pub fn Reassembler.receive(edit self, fragment: Fragment, report: fn(Abandoned))
     }
   }
 
+  // Rule: Forgetting
+  //
+  // Receiving doesn't change when a sweep will forget an id. Above, `recalls` says when one is
+  // pushed out.
   claim every other: DatagramId {
     @is_expiring(other) == (was.is_expiring(other) and @remembered(other) is not none)
-  }
-
-  // Its own datagram is reported when it's lost, with the true reason.
-  claim if is_refused or result is not :discarded {
-    @reported(id) is none
-  } else if earlier.disputes_length(fragment) {
-    @reported(id) == :conflicting_lengths
-  } else if earlier.disputes_bytes(fragment) {
-    @reported(id) == :conflicting_bytes
-  } else {
-    @reported(id) is some(:over_share | :pool_full | :too_large) and @status(id) is :unknown
-  }
-
-  // A full pool only refuses it for the sake of a pinned datagram, which stays.
-  claim if @reported(id) == :pool_full {
-    @pinned() is not none and every sender: u32 { not @is_over_share(sender) }
-  }
-
-  // The pin ends exactly when its datagram is delivered or reported.
-  claim if was.pinned() is some(pinned) {
-    (@pinned() is none)
-      == (@reported(pinned) is not none or (pinned == id and result is :delivered(_)))
-  }
-
-  // A full pool never takes the pinned datagram. Another datagram only pushes it out if that's from
-  // another sender, its own was over its share, and nobody is left over theirs.
-  claim if was.pinned() is some(pinned) {
-    @reported(pinned) != :pool_full
-      and if pinned != id and not @keeps(was, pinned) {
-        pinned.sender != id.sender
-          and was.is_over_share(pinned.sender)
-          and every sender: u32 { not @is_over_share(sender) }
-      }
-  }
-
-  // Any other datagram is left as it was, or else lost whole for lack of room, with a report.
-  claim every other: DatagramId {
-    other == id
-      or @keeps(was, other)
-      or @loses(was, other, :over_share)
-      or @loses(was, other, :pool_full)
-  }
-
-  // No other sender is charged for it.
-  claim every sender: u32 {
-    sender == id.sender or @bytes_of(sender) <= was.bytes_of(sender)
-  }
-
-  // Another sender that's within its share loses nothing while anyone is left over theirs.
-  claim every other: DatagramId {
-    if other.sender != id.sender
-        and not was.is_over_share(other.sender)
-        and not @keeps(was, other) {
-      @loses(was, other, :pool_full) and every sender: u32 { not @is_over_share(sender) }
-    }
-  }
-
-  // Nor does this fragment's sender, if it's surely still within its share with the fragment.
-  claim if was.bytes_of(id.sender) + most_bytes_for(fragment) <= @share() {
-    @reported(id) != :over_share and every other: DatagramId {
-      if other != id and other.sender == id.sender and not @keeps(was, other) {
-        @loses(was, other, :pool_full) and every sender: u32 { not @is_over_share(sender) }
-      }
-    }
-  }
-
-  // A fragment that isn't kept costs no other datagram of its sender, or of one within its share.
-  claim if result is :discarded {
-    every other: DatagramId {
-      if other != id and (other.sender == id.sender or not was.is_over_share(other.sender)) {
-        @keeps(was, other)
-      }
-    }
-  }
-
-  // Only a delivery gets around `abandon`, whose callers prove that each reason is true.
-  claim never uses Ledger.close except [State.abandon, State.close]
-
-  // Nothing is lost for room while there's room.
-  claim if was.has_room_for(fragment) or result is :delivered(_) or disagrees or is_refused {
-    @reported(id) is not some(:over_share | :pool_full | :too_large)
-      and every other: DatagramId { other == id or @keeps(was, other) }
   }
 
   @state.forget_reports()
@@ -248,6 +275,7 @@ pub fn Reassembler.receive(edit self, fragment: Fragment, report: fn(Abandoned))
 pub fn Reassembler.sweep(edit self, report: fn(Abandoned)) {
   spec was = old self
 
+  // Rule: Losses
   claim every id: DatagramId {
     if was.is_stale(id) {
       @loses(was, id, :timed_out)
@@ -257,8 +285,13 @@ pub fn Reassembler.sweep(edit self, report: fn(Abandoned)) {
   }
 
   claim every id: DatagramId { @status(id) is :unknown or @is_stale(id) }
+
+  // Rule: Pinning
   claim if was.pinned() is some(id) { (@pinned() is none) == was.is_stale(id) }
 
+  // Rule: Remembering
+  // Rule: Forgetting
+  //
   // It forgets the ids that were there when the previous sweep ended, and remembers what it
   // reports.
   claim every id: DatagramId {
@@ -279,7 +312,10 @@ pub fn Reassembler.sweep(edit self, report: fn(Abandoned)) {
 
 // Returns how a datagram finished, or none if its id isn't remembered.
 pub fn Reassembler.fate(self, id: DatagramId) -> Fate? {
+  // Rule: No crash
   claim never panics
+
+  // Rule: Remembering
   claim result == @remembered(id)
 
   @state.history.fate(id)
@@ -290,7 +326,10 @@ pub fn Reassembler.fate(self, id: DatagramId) -> Fate? {
 pub fn Reassembler.forget(edit self, id: DatagramId) {
   spec was = old self
 
+  // Rule: No crash
   claim never panics
+
+  // Rule: Forgetting
   claim @remembered(id) is none
     and identical(@state, State { ..was.state, history: @state.history })
   claim every other: DatagramId {
@@ -309,8 +348,13 @@ pub fn Reassembler.forget(edit self, id: DatagramId) {
 // When a datagram has to go for room, the pinned one is passed over. But shares come first, so it
 // can still be lost if it alone puts its sender over its share.
 pub fn Reassembler.pin(edit self, id: DatagramId) -> Bool {
+  // Rule: No crash
   claim never panics
+
+  // Rule: No heap
   claim never allocates
+
+  // Rule: Pinning
   claim result == ((old self).status(id) is :partial(_))
   claim identical(@state, if result { State { ..old @state, pinned: id } } else { old @state })
 
@@ -322,8 +366,13 @@ pub fn Reassembler.pin(edit self, id: DatagramId) -> Bool {
 
 // Ends the pin, if there is one. Its datagram has the place in line that it would have had anyway.
 pub fn Reassembler.unpin(edit self) {
+  // Rule: No crash
   claim never panics
+
+  // Rule: No heap
   claim never allocates
+
+  // Rule: Pinning
   claim identical(@state, State { ..old @state, pinned: none })
 
   @state.pinned = none
@@ -331,7 +380,10 @@ pub fn Reassembler.unpin(edit self) {
 
 // Returns the pinned datagram's id, or none if there's no pin.
 pub fn Reassembler.pinned(self) -> DatagramId? {
+  // Rule: No crash
   claim never panics
+
+  // Rule: Pinning
   claim result == @state.pinned
 
   @state.pinned
@@ -340,7 +392,10 @@ pub fn Reassembler.pinned(self) -> DatagramId? {
 // Returns a partial datagram's holes in order, or none if it isn't being rebuilt. Until its last
 // fragment arrives, the last hole runs to `max_datagram_size`.
 pub fn Reassembler.holes(self, id: DatagramId) -> List<Hole>? {
+  // Rule: No crash
   claim never panics
+
+  // Rule: Holes
   claim if @status(id) is :partial(so_far) {
     result is some(listed) and so_far.has_holes(listed)
   } else {
@@ -354,8 +409,11 @@ pub fn Reassembler.holes(self, id: DatagramId) -> List<Hole>? {
 
 // Returns how many bytes of the pool are in use, bookkeeping included.
 pub fn Reassembler.used(self) -> Size {
+  // Rule: No crash
   claim never panics
 
+  // Rule: The pool
+  //
   // The pool never overfills, and nothing stays in it once its datagrams have left.
   claim result == @bytes_used() and result <= @pool_size()
   claim if every id: DatagramId { @status(id) is :unknown } { result == 0 }
@@ -366,7 +424,10 @@ pub fn Reassembler.used(self) -> Size {
 
 // Returns how many bytes of the pool count toward a sender's share.
 pub fn Reassembler.used_by(self, sender: u32) -> Size {
+  // Rule: No crash
   claim never panics
+
+  // Rule: The pool
   claim result == @bytes_of(sender) and result <= @bytes_used()
   claim if every id: DatagramId { id.sender != sender or @status(id) is :unknown } { result == 0 }
 
@@ -406,6 +467,11 @@ pub spec fn Reassembler.loses(self, was: Reassembler, id: DatagramId, reason: Re
   }
 }
 
+// It's lost to a full pool, and nobody is left over their share.
+pub spec fn Reassembler.loses_with_nobody_over(self, was: Reassembler, id: DatagramId) -> Bool {
+  @loses(was, id, :pool_full) and @is_nobody_over_share()
+}
+
 pub spec fn Reassembler.is_untouched(self, was: Reassembler) -> Bool {
   identical(@state, State { ..was.state, reports: proof_only(SpecMap()) })
 }
@@ -436,6 +502,10 @@ pub spec fn Reassembler.share(self) -> Int { @state.ledger.share * block_size }
 pub spec fn Reassembler.bytes_used(self) -> Int { @state.pool.used * block_size }
 pub spec fn Reassembler.bytes_of(self, sender: u32) -> Int { @state.blocks_of(sender) * block_size }
 pub spec fn Reassembler.is_over_share(self, sender: u32) -> Bool { @bytes_of(sender) > @share() }
+
+pub spec fn Reassembler.is_nobody_over_share(self) -> Bool {
+  every sender: u32 { not @is_over_share(sender) }
+}
 
 pub spec fn Reassembler.has_room_for(self, fragment: Fragment) -> Bool {
   @bytes_used() + most_bytes_for(fragment) <= @pool_size()

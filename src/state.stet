@@ -188,6 +188,8 @@ fn State.make_room(
     @is_sound() and @entry(id) is none and @reports.get(id) is some(:over_share | :pool_full)
   }
 
+  // Rule: Refusals
+  //
   // It's only given up if losing the rest of its sender's, but for the pin, wouldn't have saved it.
   claim if not result {
     (old self).is_unaffordable(growing) and @cost_only_others_over_share(start, id)
@@ -341,6 +343,9 @@ fn State.abandon(
   proved require @remembers_reports(history_before)
     and (lost.assembly is none or history_before.memory(lost.id) is none)
 
+  // Rule: Shares
+  // Rule: Losses
+  //
   // The reason is true at the moment of each loss. So nobody within their share loses a datagram
   // for room while anyone is over theirs, unless it could never have fit.
   proved require match reason {
@@ -351,6 +356,8 @@ fn State.abandon(
     :conflicting_bytes | :conflicting_lengths => false
   }
 
+  // Rule: Pinned datagrams
+  //
   // The pinned datagram only goes for room when the rule on shares leaves no other choice.
   proved require if @pinned == lost.id and reason is :over_share | :pool_full {
     reason is :over_share and @ledger.is_last_over(@pool, lost)
