@@ -1,8 +1,8 @@
 // Compares with the plain version where ordinary traffic doesn't go: far offsets, crowds of
 // senders, and datagrams that need a taller tree of pages.
 import random { Rng }
-import reassembly { Abandoned, DatagramId, Fragment, Outcome, Reason, Reassembler }
-import ./plain { PlainReassembler }
+import reassembly { Abandoned, DatagramId, Fragment, Reason }
+import ./pair { Pair }
 import ./settings { Settings, all_settings }
 
 const largest = reassembly.max_datagram_size
@@ -13,36 +13,6 @@ const edges = [0, 256, 1 << 13, 1 << 18, 1 << 23, 1 << 28, 3 << 13, 5 << 23, 7 <
 // No power of two is a multiple of this, so a byte that's stored in the wrong page is noticed.
 const cycle = 251
 const noise: List<u8> = List.filled_by(1000, i => u8(i % cycle))
-
-data Pair { real: Reassembler, model: PlainReassembler, reports: List<Abandoned> = [] }
-
-// Sizes are in blocks.
-fn Pair.new(capacity: Int, share: Int, settings: Settings = Settings {}) -> Pair {
-  real = settings.receiver(capacity * 256, share * 256)
-  Pair { real, model: PlainReassembler { capacity, share, settings } }
-}
-
-fn Pair.receive(edit self, fragment: Fragment) -> Outcome {
-  outcome = @real.receive(fragment, report => @reports.push(report))
-  expect outcome == @model.receive(fragment)
-  expect @reports == @model.reports
-  expect @real.holes(fragment.id) == @model.holes(fragment.id)
-  expect @real.fate(fragment.id) == @model.fate(fragment.id)
-  expect @real.used_by(fragment.id.sender) == @model.blocks_of(fragment.id.sender) * 256
-  outcome
-}
-
-fn Pair.sweep(edit self) {
-  expect @real.used() == @model.blocks() * 256
-  for datagram in @model.datagrams {
-    expect @real.holes(datagram.id) == @model.holes(datagram.id)
-    expect @real.used_by(datagram.id.sender) == @model.blocks_of(datagram.id.sender) * 256
-  }
-
-  @real.sweep(report => @reports.push(report))
-  @model.sweep()
-  expect @reports == @model.reports
-}
 
 // Returns a fragment that's near an edge. Most agree with the others, and a few don't.
 fn far_fragment(edit rng: Rng, id: DatagramId) -> Fragment {
@@ -90,7 +60,7 @@ test "far fragments from a crowd have the plain version's outcomes, holes and lo
   }
 }
 
-test "that comparison meets every reason for abandoning a datagram" {
+test "the far fragments meet every reason for abandoning a datagram" {
   settings = each(all_settings)
   var reports = List<Abandoned>()
   for seed in 0..18 {
@@ -117,5 +87,6 @@ test "datagrams that need a third level of indexes are rebuilt as the plain vers
     delivered += 1
   }
 
+  pair.compare_all()
   expect delivered + pair.reports.size >= 2
 }

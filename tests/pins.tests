@@ -2,7 +2,7 @@
 // the room, is all that its sender has, or leaves no room for another.
 import random { Rng }
 import reassembly { Abandoned, DatagramId, Fragment, Reason }
-import ./plain { PlainReassembler }
+import ./pair { Pair }
 import ./settings { Settings, all_settings }
 
 const senders: [u32; 3] = [0, 1, 2]
@@ -18,43 +18,38 @@ fn any_fragment(edit rng: Rng) -> Fragment {
 data Loss { reason: Reason, was_pinned: Bool, needed_room: Bool }
 
 // Returns the kinds of loss that both reported. Sizes are in blocks.
-fn compare_with_plain(seed: u32, capacity: Int, share: Int, settings: Settings) -> Set<Loss> {
-  var rng = random.new(seed), reports = List<Abandoned>(), losses = Set<Loss>()
-  var real = settings.receiver(capacity * 256, share * 256)
-  var model = PlainReassembler { capacity, share, settings }
+fn compare_fight(seed: u32, capacity: Int, share: Int, settings: Settings) -> Set<Loss> {
+  var rng = random.new(seed), pair = Pair.new(capacity, share, settings), losses = Set<Loss>()
   for _ in 0..100 {
     fragment = any_fragment(edit rng)
-    real.forget(fragment.id)
-    model.forget(fragment.id)
-    if rng.chance(0.3) { expect real.pin(fragment.id) == model.pin(fragment.id) }
+    pair.forget(fragment.id)
+    if rng.chance(0.3) { pair.pin(fragment.id) }
 
-    outcome = real.receive(fragment, report => {
-      reports.push(report)
+    pinned = pair.real.pinned()
+    reported = pair.reports.size
+    _ = pair.receive(fragment)
+    for report in pair.reports[reported..] {
       losses.add(Loss {
         reason: report.reason,
-        was_pinned: report.id == model.pinned,
+        was_pinned: report.id == pinned,
         needed_room: report.id == fragment.id,
       })
-    })
-
-    expect outcome == model.receive(fragment) and reports == model.reports
-    expect real.pinned() == model.pinned and real.used() == model.blocks() * 256
+    }
   }
 
+  pair.compare_all()
   losses
 }
 
 test "the same datagrams go as in the plain version" (seed: u32, capacity: u8, share: u8) {
-  for settings in all_settings {
-    _ = compare_with_plain(seed, capacity % 40, share % 24, settings)
-  }
+  for settings in all_settings { _ = compare_fight(seed, capacity % 40, share % 24, settings) }
 }
 
-test "that comparison meets each loss that's special to a pin" {
+test "the fight meets each loss that's special to a pin" {
   var losses = Set<Loss>()
   settings = each(all_settings)
   for seed in 0..20 {
-    losses.add_all(compare_with_plain(u32(seed), 10 + seed, 10, settings))
+    losses.add_all(compare_fight(u32(seed), 10 + seed, 10, settings))
   }
 
   expect losses.has(Loss { reason: :over_share, was_pinned: true, needed_room: false })

@@ -102,7 +102,8 @@ pub fn PlainReassembler.blocks_of(self, sender: u32) -> Int {
 }
 
 pub fn PlainReassembler.blocks(self) -> Int {
-  Set.of(@datagrams.map(datagram => datagram.id.sender)).keys().sum(sender => @blocks_of(sender))
+  accounts = Set.of(@datagrams.map(datagram => datagram.id.sender)).size
+  accounts + @datagrams.sum(datagram => datagram.blocks)
 }
 
 // It tries on a copy first. If `growing` is lost anyway, only other senders that are over their

@@ -1,7 +1,7 @@
 // Runs interleaved traffic from several senders through pools that are too small for it.
 import random { Rng }
-import reassembly { Abandoned, DatagramId, Fate, Fragment, Reason, Reassembler }
-import ./plain { PlainReassembler }
+import reassembly { Abandoned, DatagramId, Fate, Fragment, Reason }
+import ./pair { Pair }
 import ./settings { Settings, all_settings }
 
 const senders: [u32; 4] = [0, 1, 2, 3]
@@ -38,85 +38,61 @@ fn forge(edit rng: Rng, edit packet: List<u8>) {
 }
 
 // Now and then pins the latest fragment's id, or any other, or unpins.
-fn change_pin(
-  edit rng: Rng,
-  edit real: Reassembler,
-  edit model: PlainReassembler,
-  latest: DatagramId,
-) {
-  expect real.pinned() == model.pinned
-  if rng.chance(if model.pinned is none { 0.5 } else { 0.1 }) {
+fn change_pin(edit rng: Rng, edit pair: Pair, latest: DatagramId) {
+  if rng.chance(if pair.real.pinned() is none { 0.5 } else { 0.1 }) {
     ids = every_id()
-    id = if rng.chance(0.7) { latest } else { ids[rng.below(ids.size)] }
-    expect real.pin(id) == model.pin(id)
+    pair.pin(if rng.chance(0.7) { latest } else { ids[rng.below(ids.size)] })
   } else if rng.chance(0.02) {
-    real.unpin()
-    model.pinned = none
+    pair.unpin()
   }
 }
 
 // Returns the reports that both made. Sizes are in blocks.
-fn compare_with_plain(
+fn compare_bursts(
   seed: u32,
   capacity: Int,
   share: Int,
   settings: Settings,
   pins: Bool = false,
 ) -> List<Abandoned> {
-  var rng = random.new(seed), reports = List<Abandoned>()
-  var real = settings.receiver(capacity * 256, share * 256)
-  var model = PlainReassembler { capacity, share, settings }
+  ids = every_id()
+  var rng = random.new(seed), pair = Pair.new(capacity, share, settings, ids)
 
   // This has its own generator, so that a seed gives the same traffic with any settings.
   var caller = random.new(~seed)
-  ids = every_id()
   for _ in 0..60 {
     var burst = honest_burst(edit rng)
     for edit packet in burst {
       if rng.chance(0.05) { forge(edit rng, edit packet) }
       fragment = Fragment.decode(packet)
-      expect real.receive(fragment, report => reports.push(report)) == model.receive(fragment)
-      expect real.holes(fragment.id) == model.holes(fragment.id)
-      if pins { change_pin(edit caller, edit real, edit model, fragment.id) }
+      _ = pair.receive(fragment)
+      if pins { change_pin(edit caller, edit pair, fragment.id) }
     }
 
-    if rng.chance(0.06) {
-      real.sweep(report => reports.push(report))
-      model.sweep()
-    }
-
-    if caller.chance(0.3) {
-      id = ids[caller.below(ids.size)]
-      real.forget(id)
-      model.forget(id)
-    }
-
-    expect reports == model.reports
-    expect real.pinned() == model.pinned
-    expect ids.all(id => real.fate(id) == model.fate(id))
-    expect real.used() == model.blocks() * 256
-    expect senders.all(sender => real.used_by(sender) == model.blocks_of(sender) * 256)
+    if rng.chance(0.06) { pair.sweep() }
+    if caller.chance(0.3) { pair.forget(ids[caller.below(ids.size)]) }
+    pair.compare_all()
   }
 
-  reports
+  pair.reports
 }
 
 test "it agrees with the plain version" (seed: u32, capacity: u8, share: u8) {
-  for settings in all_settings { _ = compare_with_plain(seed, capacity, share % 64, settings) }
+  for settings in all_settings { _ = compare_bursts(seed, capacity, share % 64, settings) }
 }
 
 test "it agrees with the plain version when the caller pins" (seed: u32, capacity: u8, share: u8) {
   for settings in all_settings {
-    _ = compare_with_plain(seed, capacity % 80, share % 40, settings, pins: true)
+    _ = compare_bursts(seed, capacity % 80, share % 40, settings, pins: true)
   }
 }
 
-test "that comparison meets every reason for abandoning a datagram" {
+test "the bursts meet every reason for abandoning a datagram" {
   settings = each(all_settings)
   pins = each(false, true)
   var reports = List<Abandoned>()
   for seed in 0..10 {
-    reports.append(compare_with_plain(u32(seed), 20 + seed * 5, 20, settings, pins))
+    reports.append(compare_bursts(u32(seed), 20 + seed * 5, 20, settings, pins))
   }
 
   expect Reason.all.all(reason => reports.any(report => report.reason == reason))
