@@ -4,12 +4,6 @@ import reassembly { DatagramId, Fragment, Outcome, Reassembler }
 
 const most = 1 << 24
 
-data Wrong { what: Text }
-
-Wrong is Shown {
-  fn text(self) -> Text { @what }
-}
-
 // A hash that used only a sender, or only a number, would put 4,096 of these in each bucket.
 fn id_for(index: Int) -> DatagramId {
   DatagramId { sender: u32(index % 4096) << 16, number: u32(index / 4096) << 16 }
@@ -22,17 +16,15 @@ fn send(edit receiver: Reassembler, index: Int) -> Outcome {
 fn main() {
   var receiver = Reassembler.new(0, 0, Random.bytes(16), remember: most)
   for index in 0..=most {
-    if send(edit receiver, index) is not :delivered(_) {
-      fail Wrong { what: "{index} was refused" }
-    }
+    if send(edit receiver, index) is not :delivered(_) { panic("{index} was refused") }
   }
 
-  if receiver.fate(id_for(0)) is not none { fail Wrong { what: "the first wasn't pushed out" } }
+  if receiver.fate(id_for(0)) is not none { panic("the first wasn't pushed out") }
   receiver.sweep(_ => {})
   for index in 1..=most by 17 {
-    if send(edit receiver, index) is not :duplicate { fail Wrong { what: "{index} was forgotten" } }
+    if send(edit receiver, index) is not :duplicate { panic("{index} was forgotten") }
   }
 
   receiver.sweep(_ => {})
-  if receiver.fate(id_for(most)) is not none { fail Wrong { what: "the last outlived two sweeps" } }
+  if receiver.fate(id_for(most)) is not none { panic("the last outlived two sweeps") }
 }

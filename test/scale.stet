@@ -2,23 +2,17 @@
 import random
 import reassembly { DatagramId, Fragment, Reassembler, header_size }
 
-data Wrong { what: Text }
-
-Wrong is Shown {
-  fn text(self) -> Text { @what }
-}
-
 // Each datagram is `size` bytes of `noise`, from the offset that's its number.
 fn deliver_all(fragments: [Fragment], noise: [u8], size: Int, count: Int) {
   var reassembler = Reassembler.new(64 << 20, 64 << 10, Random.bytes(16)), delivered = 0
   for fragment in fragments {
     :delivered(datagram) = reassembler.receive(fragment, _ => {}) else continue
-    if datagram != noise[fragment.id.number..][..size] { fail Wrong { what: "wrong bytes" } }
+    if datagram != noise[fragment.id.number..][..size] { panic("wrong bytes") }
     delivered += 1
   }
 
-  if delivered != count { fail Wrong { what: "{delivered} of {count} were delivered" } }
-  if reassembler.used() != 0 { fail Wrong { what: "the pool leaked" } }
+  if delivered != count { panic("{delivered} of {count} were delivered") }
+  if reassembler.used() != 0 { panic("the pool leaked") }
 }
 
 fn ten_thousand_at_once(noise: [u8]) {
@@ -53,7 +47,7 @@ fn a_pin_in_a_flood(noise: [u8], stalled_first: Bool) {
     Fragment { id, offset: 0, is_last: false, payload: noise[..end] },
     _ => {},
   )
-  if not reassembler.pin(id) { fail Wrong { what: "pinning failed" } }
+  if not reassembler.pin(id) { panic("pinning failed") }
 
   for number in 1..=1_000_000 {
     other = DatagramId { sender: u32(number % 1000), number: u32(number) }
@@ -65,7 +59,7 @@ fn a_pin_in_a_flood(noise: [u8], stalled_first: Bool) {
 
   last = Fragment { id, offset: end, is_last: true, payload: noise[end..] }
   if reassembler.receive(last, _ => {}) != :delivered(noise.list()) {
-    fail Wrong { what: "the pinned datagram wasn't delivered" }
+    panic("the pinned datagram wasn't delivered")
   }
 }
 
