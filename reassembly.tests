@@ -1,168 +1,4 @@
-import random
-
-// A reassembler, and the reports that it has made.
-data Receiver { reassembler: Reassembler, reports: List<(u32, u32, Reason)> = [] }
-
-// Sizes are in blocks. By default, nobody is ever over their share.
-fn Receiver.new(
-  blocks: Int,
-  share: Int = 1000,
-  remember: IdLimit = 0,
-  stalled_first: Bool = false,
-) -> Receiver {
-  reassembler =
-    Reassembler.new(blocks * block_size, share * block_size, [7; 16], remember, stalled_first)
-  Receiver { reassembler }
-}
-
-fn Receiver.in_bytes(pool_size: PoolSize, share: Size) -> Receiver {
-  Receiver { reassembler: Reassembler.new(pool_size, share, [7; 16]) }
-}
-
-fn Receiver.receive(edit self, fragment: Fragment) -> Outcome {
-  @reassembler.receive(fragment, report => @reports.push(flattened(report)))
-}
-
-fn Receiver.sweep(edit self) {
-  @reassembler.sweep(report => @reports.push(flattened(report)))
-}
-
-fn flattened(report: Abandoned) -> (u32, u32, Reason) {
-  (report.id.sender, report.id.number, report.reason)
-}
-
-// Starts a datagram that takes three blocks: its record, its holes and a page. A sender's first
-// takes one more, for the account.
-fn Receiver.start(edit self, sender: u32, number: u32) {
-  expect @receive(middle(sender, number, 0, "a")) == :incomplete
-}
-
-fn Receiver.can_finish(edit self, sender: u32, number: u32) -> Bool {
-  @receive(last(sender, number, 1, "b")) == delivered("ab")
-}
-
-fn Receiver.fate(self, sender: u32, number: u32) -> Fate? {
-  @reassembler.fate(DatagramId { sender, number })
-}
-
-fn Receiver.forget(edit self, sender: u32, number: u32) {
-  @reassembler.forget(DatagramId { sender, number })
-}
-
-fn Receiver.pin(edit self, sender: u32, number: u32) -> Bool {
-  @reassembler.pin(DatagramId { sender, number })
-}
-
-fn Receiver.pinned(self) -> (u32, u32)? { @reassembler.pinned().map(id => (id.sender, id.number)) }
-
-fn middle(sender: u32, number: u32, offset: Offset, payload: [u8]) -> Fragment {
-  Fragment { id: DatagramId { sender, number }, offset, is_last: false, payload }
-}
-
-fn last(sender: u32, number: u32, offset: Offset, payload: [u8]) -> Fragment {
-  Fragment { ..middle(sender, number, offset, payload), is_last: true }
-}
-
-fn delivered(datagram: [u8]) -> Outcome { :delivered(datagram.list()) }
-
-fn pages(count: Int) -> List<u8> { List.filled(count * block_size, 'a') }
-
-fn over_link(packets: [List<u8>], mtu: Mtu) -> List<List<u8>> {
-  packets.flat_map(packet => Fragment.decode(packet).split(mtu).map(piece => piece.encode()))
-}
-
-test "a datagram that's split at three hops and shuffled is delivered by its final piece" (
-  seed: u32,
-) {
-  // The pool has room for the bytes, and for a hole at every other one of them.
-  var rng = random.new(seed), receiver = Receiver.new(500)
-  datagram = rng.bytes(rng.below(10_000))
-  var packets: List<List<u8>> = [last(1, 1, 0, datagram).encode()]
-  for widest in [3000, 600, 200] {
-    packets = over_link(packets, header_size + 1 + rng.below(widest))
-  }
-
-  rng.shuffle(edit packets)
-
-  for index, packet in packets {
-    expected = if index == packets.size - 1 { delivered(datagram) } else { :incomplete }
-    expect receiver.receive(Fragment.decode(packet)) == expected
-  }
-
-  expect receiver.reports.is_empty() and receiver.reassembler.used() == 0
-}
-
-test "datagrams that share only a sender or only a number aren't mixed" {
-  var receiver = Receiver.new(100)
-  receiver.start(1, 1)
-  expect not receiver.can_finish(1, 2) and not receiver.can_finish(2, 1)
-  expect receiver.can_finish(1, 1)
-}
-
-test "the holes say what's missing" {
-  var receiver = Receiver.new(100)
-  id = DatagramId { sender: 1, number: 1 }
-  expect receiver.reassembler.holes(id) is none
-  receiver.start(1, 1)
-  expect receiver.reassembler.holes(id) == [Hole { start: 1, end: max_datagram_size }].list()
-  expect receiver.receive(last(1, 1, 8, "z")) == :incomplete
-  expect receiver.reassembler.holes(id) == [Hole { start: 1, end: 8 }].list()
-}
-
-test "one wrong byte in an overlap discards the datagram, even from a fragment that's all of it" {
-  var receiver = Receiver.new(100), bytes = pages(3)
-  expect receiver.receive(middle(1, 1, 0, bytes)) == :incomplete
-  bytes[each(0, 255, 256, 767)] = 'X'
-  expect receiver.receive(last(1, 1, 0, bytes)) == :discarded
-  expect receiver.reports == [(1, 1, :conflicting_bytes)]
-}
-
-test "a fragment that disagrees on both a byte and the end is reported once, for the end" {
-  var receiver = Receiver.new(4096, share: 256), lines = List<Text>()
-  expect receiver.receive(middle(1, 1, 0, "abc")) == :incomplete
-  _ = receiver.reassembler.receive(last(1, 1, 0, "X"), report => lines.push("{report}"))
-  expect lines == ["abandoned datagram 1 from sender 1: fragments disagree about where it ends"]
-}
-
-test "an empty fragment starts a datagram, and disagrees with an end before its offset" {
-  var receiver = Receiver.new(4096, share: 256)
-  id = DatagramId { sender: 1, number: 1 }
-  expect receiver.receive(middle(1, 1, 500, "")) == :incomplete
-  expect receiver.reassembler.used() == 768
-  expect receiver.reassembler.holes(id) == [Hole { start: 0, end: 2_147_483_647 }].list()
-  expect receiver.pin(1, 1)
-
-  expect receiver.receive(last(1, 1, 0, "ab")) == :discarded
-  expect receiver.reports == [(1, 1, :conflicting_lengths)]
-  expect receiver.pinned() is none and receiver.reassembler.holes(id) is none
-  expect receiver.reassembler.used() == 512
-}
-
-test "when room runs out the oldest datagram goes, unless it's the one that needs the room" {
-  var receiver = Receiver.new(11)
-  for number in 1..=4 { receiver.start(1, u32(number)) }
-  expect receiver.reports == [(1, 1, :pool_full)]
-  expect receiver.receive(middle(1, 2, 0, pages(3))) == :incomplete
-  expect receiver.reports == [(1, 1, :pool_full), (1, 3, :pool_full)]
-  expect receiver.can_finish(1, 4)
-}
-
-test "a datagram that goes while an older one stays isn't reported as the oldest" {
-  var receiver = Receiver.new(8), lines = List<Text>()
-  receiver.start(1, 1)
-  receiver.start(2, 5)
-  _ = receiver.reassembler.receive(middle(1, 1, 256, "a"), report => lines.push("{report}"))
-  expect lines == ["abandoned datagram 5 from sender 2: room ran out with nobody over their share"]
-}
-
-test "a repeat, a final piece and a whole datagram need no room" {
-  var receiver = Receiver.new(4)
-  receiver.start(1, 1)
-  receiver.start(1, 1)
-  expect receiver.receive(last(2, 1, 0, pages(9))) == delivered(pages(9))
-  expect receiver.receive(last(1, 1, 1, pages(9))) == delivered(pages(9) + ['a'])
-  expect receiver.reports.is_empty()
-}
+import ./tests/receiver { Receiver, ample_share, delivered, last, middle, pages }
 
 test "nothing is abandoned for a fragment that could never fit" {
   var receiver = Receiver.new(10)
@@ -170,24 +6,6 @@ test "nothing is abandoned for a fragment that could never fit" {
   expect receiver.receive(middle(2, 1, 0, pages(8))) == :discarded
   expect receiver.reports == [(2, 1, :too_large)]
   expect receiver.can_finish(1, 1)
-}
-
-test "a pool that's too small for anything says so" {
-  var receiver = Receiver.new(each(0..4))
-  expect receiver.receive(middle(1, 1, 0, "a")) == :discarded
-  expect receiver.reports == [(1, 1, :too_large)] and receiver.reassembler.used() == 0
-}
-
-test "a pool's size is rounded down to whole blocks" {
-  var receiver = Receiver.in_bytes(1023, share: 64 << 10)
-  expect receiver.receive(middle(1, 1, 0, "a")) == :discarded
-  expect receiver.reports == [(1, 1, :too_large)]
-
-  receiver = Receiver.in_bytes(1279, share: 64 << 10)
-  receiver.start(1, 1)
-  expect receiver.reassembler.used() == 1024
-  expect receiver.receive(middle(1, 1, 256, "b")) == :discarded
-  expect receiver.reports == [(1, 1, :too_large)] and receiver.reassembler.used() == 0
 }
 
 test "a share is rounded down to whole blocks" {
@@ -283,45 +101,6 @@ test "a pool that's full of other senders' scraps still has room for a newcomer'
   expect receiver.reassembler.used_by(1) == 30 * block_size
 }
 
-test "a forged fragment that's sent twice doesn't get into the datagram" {
-  var receiver = Receiver.new(100)
-  receiver.start(1, 1)
-  for _ in 0..2 { expect receiver.receive(middle(1, 1, 0, "X")) == :discarded }
-  expect receiver.receive(last(1, 1, 1, "b")) == :discarded
-  expect receiver.reports == [(1, 1, :conflicting_bytes)]
-  expect receiver.reassembler.used() == 2 * block_size
-}
-
-test "a tombstone gives way when room runs out, with no second report" {
-  var receiver = Receiver.new(4)
-  receiver.start(1, 1)
-  expect receiver.receive(last(1, 1, 0, "")) == :discarded
-  receiver.start(2, 1)
-  expect receiver.reports == [(1, 1, :conflicting_lengths)]
-  expect receiver.reassembler.used_by(1) == 0
-}
-
-test "a datagram times out at its second sweep, even if fragments keep coming" {
-  var receiver = Receiver.new(100)
-  receiver.start(1, 1)
-  receiver.sweep()
-  expect receiver.reports.is_empty()
-  expect receiver.receive(middle(1, 1, 5, "f")) == :incomplete
-  receiver.start(1, 2)
-  receiver.sweep()
-  expect receiver.reports == [(1, 1, :timed_out)]
-  expect receiver.can_finish(1, 2) and receiver.reassembler.used() == 0
-}
-
-test "a discarded datagram's number can be used again after two sweeps" {
-  var receiver = Receiver.new(100)
-  receiver.start(1, 1)
-  expect receiver.receive(middle(1, 1, 0, "X")) == :discarded
-  for _ in 0..2 { receiver.sweep() }
-  receiver.start(1, 1)
-  expect receiver.can_finish(1, 1) and receiver.reports == [(1, 1, :conflicting_bytes)]
-}
-
 test "the stalled datagram goes in place of the oldest, only if the caller chose that" {
   stalled_first = each(false, true)
   var receiver = Receiver.new(7, stalled_first: stalled_first)
@@ -342,7 +121,7 @@ fn is_progress(earlier: [Fragment], fragment: Fragment, share: Int) -> Bool {
 }
 
 test "only a missing byte or a first end mark is progress, whoever has to pay" {
-  share = each(4, 1000)
+  share = each(4, ample_share)
   held = [middle(1, 1, 1, "bc")].list()
   expect is_progress(held, middle(1, 1, 0, "ab"), share)
   expect is_progress(held, middle(1, 1, 2, "cd"), share)
@@ -356,18 +135,8 @@ test "only a missing byte or a first end mark is progress, whoever has to pay" {
   expect not is_progress(held, middle(1, 1, 0, "aX"), share)
 }
 
-test "a sweep goes by age and reports the oldest first, whichever made progress last" {
-  var receiver = Receiver.new(100, stalled_first: true)
-  for number in [u32(1), 2] { receiver.start(1, number) }
-  receiver.sweep()
-  receiver.start(1, 3)
-  expect receiver.receive(middle(1, 1, 1, "b")) == :incomplete
-  receiver.sweep()
-  expect receiver.reports == [(1, 1, :timed_out), (1, 2, :timed_out)]
-}
-
 test "a delivered datagram's fragments are duplicates until its second sweep" {
-  var receiver = Receiver.new(4096, share: 4096, remember: 8)
+  var receiver = Receiver.new(4096, remember: 8)
   expect receiver.receive(middle(1, 1, 0, "ab")) == :incomplete
   expect receiver.receive(last(1, 1, 2, "cd")) == delivered("abcd")
   expect receiver.receive(middle(1, 1, 0, "XY")) == :duplicate
@@ -400,14 +169,14 @@ test "a forged whole datagram silences nothing if its id isn't remembered, or is
 }
 
 test "the id that finished first is forgotten first, however lately it was repeated" {
-  var receiver = Receiver.new(4096, share: 4096, remember: 2)
+  var receiver = Receiver.new(4096, remember: 2)
   outcomes = [u32(1), 2, 1, 3, 2, 1].map(number => receiver.receive(last(1, number, 0, "a")))
   fresh = delivered("a")
   expect outcomes == [fresh, fresh, :duplicate, fresh, :duplicate, fresh]
 }
 
 test "an abandoned datagram doesn't start again until the caller forgets it" {
-  var receiver = Receiver.new(7, share: 4096, remember: 8)
+  var receiver = Receiver.new(7, remember: 8)
   for number in 1..=3 { receiver.start(1, u32(number)) }
   expect receiver.reports == [(1, 1, :pool_full)]
   expect receiver.receive(last(1, 1, 1, "b")) == :discarded
@@ -419,7 +188,7 @@ test "an abandoned datagram doesn't start again until the caller forgets it" {
 }
 
 test "a datagram that timed out is remembered until the next sweep" {
-  var receiver = Receiver.new(4096, share: 4096, remember: 8)
+  var receiver = Receiver.new(4096, remember: 8)
   receiver.start(1, 1)
   for _ in 0..2 { receiver.sweep() }
   expect receiver.receive(last(1, 1, 1, "b")) == :discarded
@@ -429,7 +198,7 @@ test "a datagram that timed out is remembered until the next sweep" {
 }
 
 fn after_a_late_disagreement() -> Receiver {
-  var receiver = Receiver.new(4096, share: 4096, remember: 8)
+  var receiver = Receiver.new(4096, remember: 8)
   receiver.start(1, 1)
   receiver.sweep()
   expect receiver.receive(middle(1, 1, 0, "X")) == :discarded
@@ -526,7 +295,7 @@ test "a pinned datagram that's delivered is remembered, and can't be pinned agai
 }
 
 test "a pinned datagram still times out, which ends the pin" {
-  var receiver = Receiver.new(7, share: 4096)
+  var receiver = Receiver.new(7)
   receiver.start(1, 1)
   receiver.sweep()
   expect receiver.pin(1, 1)
@@ -541,7 +310,7 @@ test "a pinned datagram still times out, which ends the pin" {
 }
 
 test "a pinned datagram is still discarded for a disagreement, and its tombstone gives way" {
-  var receiver = Receiver.new(7, share: 4096)
+  var receiver = Receiver.new(7)
   receiver.start(1, 1)
   expect receiver.pin(1, 1)
   expect receiver.receive(middle(1, 1, 0, "X")) == :discarded
@@ -551,7 +320,7 @@ test "a pinned datagram is still discarded for a disagreement, and its tombstone
 }
 
 test "the pinned datagram is passed over for room until it's delivered" {
-  var receiver = Receiver.new(7, share: 4096)
+  var receiver = Receiver.new(7)
   for number in [u32(1), 2] { receiver.start(1, number) }
   expect receiver.pin(1, 1)
   receiver.start(1, 3)
@@ -563,7 +332,7 @@ test "the pinned datagram is passed over for room until it's delivered" {
 }
 
 test "one unpinning undoes two pinnings, and the datagram is the oldest again" {
-  var receiver = Receiver.new(7, share: 4096)
+  var receiver = Receiver.new(7)
   for number in [u32(1), 2] { receiver.start(1, number) }
   for _ in 0..2 { expect receiver.pin(1, 1) }
   receiver.start(1, 3)
@@ -575,7 +344,7 @@ test "one unpinning undoes two pinnings, and the datagram is the oldest again" {
 }
 
 test "pinning another datagram moves the pin, and takes no room" {
-  var receiver = Receiver.new(7, share: 4096)
+  var receiver = Receiver.new(7)
   for number in [u32(1), 2] { receiver.start(1, number) }
   expect receiver.pin(1, 1)
   expect not receiver.pin(1, 9) and receiver.pinned() == (1, 1)
@@ -586,7 +355,7 @@ test "pinning another datagram moves the pin, and takes no room" {
 }
 
 test "the most stalled datagram is passed over while it's pinned, and keeps its place in line" {
-  var receiver = Receiver.new(10, share: 4096, stalled_first: true)
+  var receiver = Receiver.new(10, stalled_first: true)
   for number in 1..=3 { receiver.start(1, u32(number)) }
   expect receiver.receive(middle(1, 1, 1, "b")) == :incomplete
   expect receiver.pin(1, 2)
@@ -599,7 +368,7 @@ test "the most stalled datagram is passed over while it's pinned, and keeps its 
 
 test "both the pinned datagram and the one that needs the room are passed over" {
   (pinned, growing) = each((u32(1), u32(2)), (u32(2), u32(1)))
-  var receiver = Receiver.new(12, share: 4096, remember: 8)
+  var receiver = Receiver.new(12, remember: 8)
   for sender in 1..=3 { receiver.start(u32(sender), 1) }
   expect receiver.pin(pinned, 1)
   expect receiver.receive(middle(growing, 1, 256, "b")) == :incomplete
@@ -608,7 +377,7 @@ test "both the pinned datagram and the one that needs the room are passed over" 
 }
 
 // Returns a receiver in which 1/1 has started, and is pinned.
-fn with_a_pin(blocks: Int, share: Int) -> Receiver {
+fn with_a_pin(blocks: Int, share: Int = ample_share) -> Receiver {
   var receiver = Receiver.new(blocks, share)
   receiver.start(1, 1)
   expect receiver.pin(1, 1)
@@ -619,7 +388,7 @@ test "a datagram that can't fit beside the pinned one goes alone" {
   // The newcomer takes six blocks, and another sender's takes one more for its account.
   (sender, enough) = each((u32(1), 10), (u32(2), 11))
   fits = each(false, true)
-  var receiver = with_a_pin(if fits { enough } else { enough - 1 }, share: 1000)
+  var receiver = with_a_pin(if fits { enough } else { enough - 1 })
   receiver.start(3, 1)
   expect receiver.receive(middle(sender, 2, 0, pages(3)))
     == if fits { :incomplete } else { :discarded }
