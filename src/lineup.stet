@@ -86,7 +86,6 @@ pub fn Lineup.earliest(self) -> Slot? {
     }
   }
 
-  proof @queue.first_is_earliest(@table.in_use)
   @queue.first
 }
 

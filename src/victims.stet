@@ -49,7 +49,6 @@ pub fn Ledger.choose_victim(self, pool: Pool, shortage: Shortage) -> Victim {
         or @is_only_one(pool, pool.partials[result.record], growing))
   }
 
-  proof @covers(pool, shortage.growing)
   proof @over_share.first_is_earliest(pool.links_of(:accounts_over_share))
 
   // Step 2.

@@ -27,8 +27,6 @@ proof fn Shortage.only_both_charged(self, partials: Partials, sender: u32?) {
   if @pinned is some(record) {
     charged_after_removal(rest, record)
     nothing_charged(rest.without(record), sender)
-  } else {
-    nothing_charged(rest, sender)
   }
 }
 
