@@ -364,7 +364,7 @@ pub fn Reassembler.pin(edit self, id: DatagramId) -> Bool {
   true
 }
 
-// Ends the pin, if there is one. Its datagram has the place in line that it would have had anyway.
+// Ends the pin, if there is one. Its datagram has the turn that it would have had anyway.
 pub fn Reassembler.unpin(edit self) {
   // Rule: No crash
   claim never panics

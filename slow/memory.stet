@@ -21,7 +21,7 @@ fn main() -> u8 {
   before = status("VmRSS:")
   var receiver = Reassembler.new(pool_size, 1 << 20, Random.bytes(16), remember, stalled == 1)
 
-  // This is enough to use every block, and then every place for an id.
+  // This is enough to use every block, and then every slot for an id.
   for number in 0..max(5_000_000, pool_size / 256 + remember) {
     id = DatagramId { sender: 1, number: u32(number) }
     _ = receiver.receive(Fragment { id, offset: 0, is_last: false, payload: "a" }, _ => {})

@@ -144,7 +144,7 @@ test "honest senders come to no harm that the rules forbid" (seed: u32, pool: u1
   expect waiting.is_empty() and real.used() == 0
 }
 
-// This also knows nothing of the plain version. There's a place for every id, and no sweep.
+// This also knows nothing of the plain version. There's a slot for every id, and no sweep.
 test "no datagram finishes twice, and its late fragments cost nothing" (
   seed: u32,
   pool: u16,

@@ -22,7 +22,7 @@ test "the pinned datagram is passed over for room until it's delivered" {
   expect receiver.pinned() is none and receiver.reassembler.used() == 1024
 }
 
-test "the most stalled datagram is passed over while it's pinned, and keeps its place in line" {
+test "the most stalled datagram is passed over while it's pinned, and keeps its turn" {
   var receiver = Receiver.new(10, stalled_first: true)
   for number in 1..=3 { receiver.start(1, u32(number)) }
   expect receiver.receive(middle(1, 1, 1, "b")) == :incomplete
