@@ -13,12 +13,11 @@ ships() {
   stet new "$work/$1" tool empty
   cd "$work/$1"
   stet add "$package" net/reassembly
-  rm -f src/*.tests
   cp "$work/$1.stet" src/main.stet
   stet release
   test "$(out/main)" = "$2"
   stet prove --thorough
-  test "$(stet run src/main.stet)" = "$2"
+  test "$(stet run)" = "$2"
 }
 
 sed 's|^import reassembly|import net/reassembly|' slow/every_call.stet > "$work/every_call.stet"
@@ -40,4 +39,4 @@ abandoned datagram 1 from sender 2: room ran out with nobody over their share
 abandoned datagram 1 from sender 3: it was still incomplete at a second sweep
 used 0"
 
-ships example "Too long for one packet"
+ships example "$(sed -n '/^```text$/,/^```$/p' "$package/README.md" | grep -v '^```')"

@@ -309,6 +309,9 @@ fn State.time_out(edit self, report: fn(Abandoned)) {
 
   @history.forget_stale()
   history_before: ProofOnly<History> = proof_only(@history)
+
+  // `stet prove` lists these invariants as not proved for each program here that never sweeps. They
+  // are proved for those that do, such as proved.stet.
   while @ledger.first_stale(@pool) is some(record) {
     invariant @is_sound() and @has_same_settings(old self) and @remembers_reports(history_before)
     invariant @pin_follows(old self)
