@@ -116,7 +116,8 @@ fn Ledger.victim_among_all(self, pool: Pool, shortage: Shortage) -> BlockId {
 // its others that aren't pinned. That's asked before each loss, so that those aren't lost for a
 // fragment that's then refused.
 fn Ledger.is_hopeless(self, pool: Pool, shortage: Shortage) -> Bool {
-  proved require @is_valid(pool) and @is_short(pool, shortage)
+  proved require @is_valid(pool) and pool.partials.has(shortage.growing)
+  proved require if shortage.pinned is some(record) { pool.partials.has(record) }
   claim result == @growing_is_unaffordable(pool, shortage)
 
   growing = pool.partial(shortage.growing)
